@@ -1,0 +1,33 @@
+import ./samples { line }
+
+expect millimetres(1.2346) == 1235
+expect millimetres(1_000_000.001) is none
+
+test "an outline has to run from left to right" {
+  expect Outline.new([]) fails :has_no_width
+  expect Outline.new([Vertex { x: 0, y: 0 }, Vertex { x: 0, y: 5 }]) fails :has_no_width
+  expect Outline.new([Vertex { x: 1, y: 0 }, Vertex { x: 0, y: 5 }]) fails :runs_backward
+}
+
+test "touching a sloping line is told from crossing it by a millimetre" {
+  upper = line([(0.0, 0.1), (3.0, 0.4)])
+  expect line([(0.0, 0.0), (2.0, 0.3), (3.0, 0.0)]).find_rise_above(upper) is none
+  expect line([(0.0, 0.0), (2.0, 0.301), (3.0, 0.0)]).find_rise_above(upper) == 2000
+}
+
+test "a dip in the upper line is seen between the lower line's vertices" {
+  upper = line([(0.0, 5.0), (4.0, 0.9), (9.0, 5.0)])
+  expect line([(0.0, 1.0), (9.0, 1.0)]).find_rise_above(upper) == 4000
+}
+
+test "two lines may step down together, as at a fault" {
+  upper = line([(0.0, 5.0), (4.0, 5.0), (4.0, 1.0), (9.0, 1.0)])
+  expect line([(0.0, 4.0), (4.0, 4.0), (4.0, 0.0), (9.0, 0.0)]).find_rise_above(upper) is none
+  expect line([(0.0, 4.0), (4.1, 4.0), (4.1, 0.0), (9.0, 0.0)]).find_rise_above(upper) == 4000
+}
+
+test "the largest coordinates don't overflow" {
+  falling = line([(-1e6, 1e6), (1e6, -1e6)])
+  expect falling.find_rise_above(falling) is none
+  expect line([(-1e6, -1e6), (1e6, 1e6)]).find_rise_above(falling) == 1_000_000_000
+}

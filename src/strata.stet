@@ -1,0 +1,31 @@
+// The soil layers, from the top down.
+import ./outline { Millimetres, Outline }
+
+pub data Soil {
+  name: Text,
+  weight: F64,            // kN/m3, above the water table
+  saturated_weight: F64,  // kN/m3, below it
+  cohesion: F64,          // kPa
+  friction: F64,          // degrees
+}
+
+// A layer fills the space between its base and the base above it, wherever that's underground.
+pub data Layer { soil: Soil, base: Outline }
+
+pub type Strata { pub readonly layers: List<Layer> }
+
+// At `x`, the new layer's base is above that of the layer named `upper`.
+pub data Crossing { upper: Text, x: Millimetres }
+
+pub fn Strata.new() -> Strata { Strata { layers: [] } }
+
+// Adds a layer beneath all the others.
+pub fn Strata.add(edit self, take layer: Layer) {
+  for upper in @layers {
+    if layer.base.find_rise_above(upper.base) is some(x) {
+      fail Crossing { upper: upper.soil.name, x }
+    }
+  }
+
+  @layers.push(layer)
+}
