@@ -52,19 +52,72 @@ fn Segment.scaled_height(self, x: Millimetres) -> i128 {
 }
 
 fn Segment.is_above(self, other: Segment, x: Millimetres) -> Bool {
+  claim result == is_higher(self, other, x)
+
   @scaled_height(x) * other.width() > other.scaled_height(x) * @width()
 }
 
-// Both are straight, so if one is ever above the other, it's above at an end of their overlap.
+// Compares the heights of two segments at x, each as a weighted mean of its ends' heights.
+spec fn is_higher(a: Segment, b: Segment, x: Int) -> Bool {
+  (a.from.y * (a.to.x - x) + a.to.y * (x - a.from.x)) * (b.to.x - b.from.x)
+    > (b.from.y * (b.to.x - x) + b.to.y * (x - b.from.x)) * (a.to.x - a.from.x)
+}
+
+// Segments that share only one x aren't compared. Their neighbours are.
+spec fn never_higher(a: Segment, b: Segment) -> Bool {
+  left = max(a.from.x, b.from.x)
+  right = min(a.to.x, b.to.x)
+  left >= right or every x in left..=right { not is_higher(a, b, x) }
+}
+
+// At no millimetre across the section is `lower` above `upper`.
+pub spec fn stays_below(lower: Outline, upper: Outline) -> Bool {
+  every i in 0..lower.vertices.size - 1 {
+    every j in 0..upper.vertices.size - 1 {
+      never_higher(
+        Segment { from: lower.vertices[i], to: lower.vertices[i + 1] },
+        Segment { from: upper.vertices[j], to: upper.vertices[j + 1] },
+      )
+    }
+  }
+}
+
+proof fn line_stays_negative(offset: Int, slope: Int, left: Int, right: Int, x: Int) {
+  require left <= x <= right, offset + slope * left <= 0, offset + slope * right <= 0
+  claim offset + slope * x <= 0
+}
+
+// The gap between two segments is linear in x, so it's greatest at an end of any range.
+proof fn ends_decide(a: Segment, b: Segment, left: Int, right: Int, x: Int) {
+  require left <= x <= right, not is_higher(a, b, left), not is_higher(a, b, right)
+  claim not is_higher(a, b, x)
+
+  offset = (a.from.y * a.to.x - a.to.y * a.from.x) * (b.to.x - b.from.x)
+    - (b.from.y * b.to.x - b.to.y * b.from.x) * (a.to.x - a.from.x)
+  slope = (a.to.y - a.from.y) * (b.to.x - b.from.x) - (b.to.y - b.from.y) * (a.to.x - a.from.x)
+  line_stays_negative(offset, slope, left, right, x)
+}
+
 fn Segment.find_rise_above(self, other: Segment) -> Millimetres? {
+  claim (result is none) == never_higher(self, other)
+
   left = max(@from.x, other.from.x)
   right = min(@to.x, other.to.x)
   if left >= right { return none }
-  if @is_above(other, left) { left } else if @is_above(other, right) { right } else { none }
+  if @is_above(other, left) { return left }
+  if @is_above(other, right) { return right }
+
+  prove every x in left..=right { not is_higher(self, other, x) } by {
+    ends_decide(self, other, left, right, x)
+  }
+
+  none
 }
 
 // Returns an x at which this line is above the other. Touching it doesn't count.
 pub fn Outline.find_rise_above(self, other: Outline) -> Millimetres? {
+  claim (result is none) == stays_below(self, other)
+
   for i in 0..@vertices.size - 1 {
     for j in 0..other.vertices.size - 1 {
       if @segment(i).find_rise_above(other.segment(j)) is some(x) { return x }

@@ -1,5 +1,5 @@
 // The soil layers, from the top down.
-import ./outline { Millimetres, Outline }
+import ./outline { Millimetres, Outline, stays_below }
 
 pub data Soil {
   name: Text,
@@ -13,6 +13,10 @@ pub data Soil {
 pub data Layer { soil: Soil, base: Outline }
 
 pub type Strata { pub readonly layers: List<Layer> }
+  // No two soil boundaries cross.
+  claim every lower in 0..@layers.size {
+    every upper in 0..lower { stays_below(@layers[lower].base, @layers[upper].base) }
+  }
 
 // At `x`, the new layer's base is above that of the layer named `upper`.
 pub data Crossing { upper: Text, x: Millimetres }
@@ -21,6 +25,10 @@ pub fn Strata.new() -> Strata { Strata { layers: [] } }
 
 // Adds a layer beneath all the others.
 pub fn Strata.add(edit self, take layer: Layer) {
+  // A layer is refused only if it does cross another.
+  claim succeeds == every upper in old @layers { stays_below((old layer).base, upper.base) }
+  claim identical(@layers, if succeeds { old @layers + [old layer] } else { old @layers })
+
   for upper in @layers {
     if layer.base.find_rise_above(upper.base) is some(x) {
       fail Crossing { upper: upper.soil.name, x }
