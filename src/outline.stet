@@ -16,6 +16,16 @@ pub fn metres(length: Millimetres) -> F64 { F64(length) / 1000.0 }
 
 pub data Vertex { x: Millimetres, y: Millimetres }
 
+// A position in metres.
+pub data Point { x: F64, y: F64 }
+
+pub fn Point.distance_to(self, other: Point) -> F64 { (other.x - @x).hypot(other.y - @y) }
+
+// Returns the point that is `share` of the way to the other.
+pub fn Point.toward(self, other: Point, share: F64) -> Point {
+  Point { x: @x + share * (other.x - @x), y: @y + share * (other.y - @y) }
+}
+
 // A line that runs from left to right. Two vertices with the same x make a vertical step.
 pub type Outline { pub readonly vertices: List<Vertex> }
   claim @vertices.size >= 2
@@ -36,6 +46,25 @@ pub fn Outline.right(self) -> Millimetres { @vertices[@vertices.size - 1].x }
 
 pub fn Outline.spans(self, other: Outline) -> Bool {
   @left() <= other.left() and other.right() <= @right()
+}
+
+pub fn Outline.point(self, index: Int) -> Point {
+  Point { x: metres(@vertices[index].x), y: metres(@vertices[index].y) }
+}
+
+// Returns the index of the vertex that starts the segment over x. At a vertical step that's the
+// segment after the step, and beyond either end it's the nearest one.
+pub fn Outline.segment_at(self, x: F64) -> Int {
+  @vertices[1..@vertices.size - 1].partition_point(vertex => metres(vertex.x) <= x)
+}
+
+// Beyond its ends, the line is taken to be level.
+pub fn Outline.height_at(self, x: F64) -> F64 {
+  index = @segment_at(x)
+  (from, to) = (@point(index), @point(index + 1))
+  if x >= to.x { return to.y }
+  if x <= from.x { return from.y }
+  from.toward(to, (x - from.x) / (to.x - from.x)).y
 }
 
 data Segment { from: Vertex, to: Vertex }

@@ -31,3 +31,9 @@ test "the largest coordinates don't overflow" {
   expect falling.find_rise_above(falling) is none
   expect line([(-1e6, -1e6), (1e6, 1e6)]).find_rise_above(falling) == 1_000_000_000
 }
+
+test "heights are interpolated, and a step has the height of its right side" {
+  stepped = line([(0.0, 0.0), (4.0, 2.0), (4.0, 7.0), (8.0, 7.0), (8.0, 9.0)])
+  expect [-1.0, 0.0, 1.0, 4.0, 6.0, 8.0].map(x => stepped.height_at(x))
+    == [0.0, 0.0, 0.5, 7.0, 7.0, 9.0]
+}

@@ -1,0 +1,53 @@
+import ./samples { line }
+
+const west = Point { x: -5.0, y: 0.0 }
+const east = Point { x: 5.0, y: 0.0 }
+
+fn level(y: F64) -> Outline { line([(-9.0, y), (1.0, y), (9.0, y)]) }
+
+test "the deepest arc between level points is a half circle" {
+  arc = Arc(west, east, deepest)
+  expect arc.centre.distance_to(Point { x: 0.0, y: 0.0 }) < 1e-9
+  expect arc.height_at(3.0).is_near(-4.0, 1e-9)
+  expect arc.depth_below(level(-1.0)).is_near(4.0, 1e-9)
+  expect arc.depth_below(level(-7.0)).is_near(-2.0, 1e-9)
+  expect arc.passes_above(Point { x: 3.0, y: -4.1 })
+  expect not arc.passes_above(Point { x: 3.0, y: -4.0 })
+  expect not arc.passes_above(Point { x: 3.0, y: 40.0 })
+}
+
+test "crossings are found on the arc, and not on the rest of its circle" {
+  arc = Arc(west, east, deepest)
+  expect arc.crossings(level(-4.0)).map(x => x.round_to(6)) == [-3.0, 3.0]
+  expect arc.crossings(level(4.0)).is_empty()
+  expect arc.crossings(level(-5.0)).is_empty()
+  expect arc.crossings(line([(-9.0, -8.0), (2.0, -8.0), (2.0, 1.0), (9.0, 1.0)])) == [2.0]
+}
+
+test "a bend is found that touches a line, if there is one" {
+  bend = bend_reaching(west, east, level(-2.0), 0.0) else panic("an arc reaches it")
+  expect Arc(west, east, bend).height_at(0.0).is_near(-2.0, slack)
+  expect bend_reaching(west, east, level(-6.0), 0.0) is none
+  expect bend_reaching(west, east, level(1.0), 0.0) is none
+}
+
+type Percent = Int where 1 <= it <= 100
+
+test "an arc meets both ends, and its depth matches one found by sampling" (
+  rise: i8,
+  percent: Percent,
+  heights: [i8; 3],
+) {
+  right = Point { x: 5.0, y: F64(rise) / 10.0 }
+  arc = Arc(west, right, F64(percent) / 100.0)
+  expect arc.height_at(-5.0).is_near(0.0, 1e-5) and arc.height_at(5.0).is_near(right.y, 1e-5)
+
+  ground = line([(-9.0, F64(heights[0])), (1.0, F64(heights[1])), (9.0, F64(heights[2]))])
+  var sampled = -F64.infinity()
+  for step in -5000..=5000 {
+    x = F64(step) / 1000.0
+    sampled = max(sampled, ground.height_at(x) - arc.height_at(x))
+  }
+
+  expect sampled - slack <= arc.depth_below(ground) <= sampled + 0.01
+}
