@@ -44,10 +44,6 @@ pub fn Outline.new(take vertices: List<Vertex>) -> Outline {
 pub fn Outline.left(self) -> Millimetres { @vertices[0].x }
 pub fn Outline.right(self) -> Millimetres { @vertices[@vertices.size - 1].x }
 
-pub fn Outline.spans(self, other: Outline) -> Bool {
-  @left() <= other.left() and other.right() <= @right()
-}
-
 pub fn Outline.point(self, index: Int) -> Point {
   Point { x: metres(@vertices[index].x), y: metres(@vertices[index].y) }
 }

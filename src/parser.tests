@@ -1,0 +1,104 @@
+const plain = """
+  ground 0,10 10,10 20,0 30,0
+  layer clay weight 19 cohesion 12 friction 22
+  base 0,-5 30,-5
+
+  """
+
+fn refusal(text: Str) -> Text {
+  _ = parse(text) catch e {
+    return if e.line is some(line) { "{line}: {e.message}" } else { e.message }
+  }
+
+  "accepted"
+}
+
+test "every part of the format is read" {
+  section = parse("""
+    \u{feff}# A comment\r
+    water -1,2 31,1.5   # It may come before the ground, and be wider.\r
+    ground 0,10 10,10 10,5 20,0 30,0
+
+    layer fill friction 30 cohesion 0 saturated 20.5 weight 18
+      base 0,6 30,6
+    layer clay weight 19 cohesion 12 friction 22
+    \tbase 0,-5 30,-5
+    load 20 from 1 to 8.5
+    load 5 from 0 to 30
+    left-end from 0 to 10
+    right-end from 20 to 20
+    min-depth 1.5
+    slices 12
+    grid 8
+    iterations 50
+    """)
+  expect section.ground.vertices.size == 5
+  expect section.water?.height_at(31.0) == 1.5
+  expect section.firm_base().height_at(3.0) == -5.0
+  expect section.strata.layers.map(layer => layer.soil) == [
+    Soil { name: "fill", weight: 18.0, saturated_weight: 20.5, cohesion: 0.0, friction: 30.0 },
+    Soil { name: "clay", weight: 19.0, saturated_weight: 19.0, cohesion: 12.0, friction: 22.0 },
+  ]
+  expect section.loads == [
+    Load { pressure: 20.0, span: Span { low: 1.0, high: 8.5 } },
+    Load { pressure: 5.0, span: Span { low: 0.0, high: 30.0 } },
+  ]
+  expect section.settings == Settings {
+    left_end: Span { low: 0.0, high: 10.0 },
+    right_end: Span { low: 20.0, high: 20.0 },
+    min_depth: 1.5,
+    slices: 12,
+    grid: 8,
+    iterations: 50,
+  }
+}
+
+test "crossing boundaries are refused, with the place" {
+  expect refusal(plain + "layer sand weight 19 cohesion 0 friction 33\nbase 0,-9 12.5,-4 30,-9")
+    == "5: soil boundaries cross: the base of sand is above the base of clay at x = 12.5"
+}
+
+test "a file with a part missing is refused" {
+  expect refusal("") == "there's no ground"
+  expect refusal("ground 0,0 1,1") == "there's no layer"
+  expect refusal(plain + "layer a weight 1 cohesion 1 friction 1") == "there's no base for layer a"
+  expect refusal("layer a weight 1 cohesion 1 friction 1\n" + plain)
+    == "2: expected the base of layer a"
+  expect parse([0xff]) fails Refusal { line: none, message: "the file isn't UTF-8 text" }
+}
+
+test "a line that can't be understood is refused" {
+  (line, message) = each(
+    ("watter 0,1 30,1", "unknown keyword 'watter'"),
+    ("ground 0,1 30,1", "ground is given twice"),
+    ("base 0,-9 30,-9", "a base has to follow its layer"),
+    ("water 0,1", "expected at least two points with different x"),
+    ("water 30,1 0,1", "the points have to run from left to right"),
+    ("water 0, 1 30, 1", "expected a point such as 12.5,3 with no space, not '0,'"),
+    ("water 0,1,5 30,1", "a coordinate has to be a number from -1000000 to 1000000, not '1,5'"),
+    ("water 0,1e7 30,1", "a coordinate has to be a number from -1000000 to 1000000, not '1e7'"),
+    ("water 0,1 29,1", "this has to span the ground, from x = 0 to 30"),
+    ("water 1,1 30,1", "this has to span the ground, from x = 0 to 30"),
+    ("load 5 from 25 to 31", "this has to be on the ground, from x = 0 to 30"),
+    ("left-end from -1 to 3", "this has to be on the ground, from x = 0 to 30"),
+    ("load 5 from 3 to 3", "a load has to have some width"),
+    ("load 5 from 4 to 3", "the smaller x has to come first"),
+    ("load -5 from 1 to 3", "a load has to be a number from 0 to 1000000, not '-5'"),
+    ("load 5 1 3", "expected 'load PRESSURE from X to X'"),
+    ("right-end 1 3", "expected 'from X to X'"),
+    ("slices 20 30", "expected one number"),
+    ("slices 20.5", "slices has to be a whole number from 10 to 1000, not '20.5'"),
+    ("min-depth nan", "min-depth has to be a number from 0.01 to 1000, not 'nan'"),
+    (
+      "layer weight 1 cohesion 1 friction 1",
+      "expected 'layer NAME weight N cohesion N friction N'",
+    ),
+    ("layer a weight 1 cohesion 1", "the layer has no friction"),
+    ("layer a weight 1 weight 2", "weight is given twice"),
+    ("layer a phi 30", "expected weight, saturated, cohesion or friction, not 'phi'"),
+    ("layer a friction 90", "friction has to be a number from 0 to 89, not '90'"),
+    ("layer a weight 19 saturated 9", "saturated can't be less than weight"),
+    ("layer \u{1b}[2J weight 1", "the layer's name has a control character"),
+  )
+  expect refusal(plain + line) == "4: {message}"
+}

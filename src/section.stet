@@ -1,0 +1,30 @@
+// All that the engineer describes: a cross-section, and how to search it.
+import ./outline { Outline }
+import ./strata { Strata }
+
+// The x values from `low` to `high`, in metres.
+pub data Span { low: F64, high: F64 }
+
+// A strip of even, vertical pressure on the ground, in kPa.
+pub data Load { pressure: F64, span: Span }
+
+pub data Settings {
+  left_end: Span? = none,   // where a circle's left end may be, if not anywhere
+  right_end: Span? = none,  // the same, for its right end
+  min_depth: F64 = 0.5,     // a sliding mass has to be this many metres deep somewhere
+  slices: Int = 30,         // the fewest that a mass is cut into
+  grid: Int = 30,           // the steps along the ground for each end, before refining
+  iterations: Int = 100,    // the most that one circle gets
+}
+
+// Each base, and the water table, reaches at least as far as the ground does on both sides.
+pub data Section {
+  ground: Outline,
+  strata: Strata,
+  water: Outline?,
+  loads: List<Load>,
+  settings: Settings,
+} where not strata.layers.is_empty()
+
+// Nothing slides below the last layer.
+pub fn Section.firm_base(self) -> read Outline { @strata.layers[@strata.layers.size - 1].base }
