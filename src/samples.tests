@@ -1,5 +1,7 @@
 // Short ways for tests to build their inputs.
 import ./outline { Outline, Vertex, millimetres }
+import ./parser
+import ./section { Section }
 import ./strata { Layer, Soil }
 
 // Takes points in metres.
@@ -16,3 +18,21 @@ pub fn layer(name: Str, base: [(F64, F64)]) -> Layer {
   soil = Soil { name, weight: 20.0, saturated_weight: 20.0, cohesion: 10.0, friction: 25.0 }
   Layer { soil, base: line(base) }
 }
+
+pub fn section_of(text: Str) -> Section {
+  parser.parse(text) catch e { panic("{e.message}") }
+}
+
+// A cut through three soils, with a water table and a load.
+pub const layered = """
+  ground 0,20 20,20 30,14 33,14 40,10 70,10
+  layer fill weight 18 saturated 20 cohesion 2 friction 32
+  base 0,17 70,15
+  layer clay weight 17 saturated 18 cohesion 14 friction 18
+  base 0,11 35,9 70,9
+  layer till weight 21 cohesion 10 friction 30
+  base 0,0 70,0
+  water 0,18 30,12 70,11
+  load 25 from 12 to 18
+
+  """

@@ -1,0 +1,108 @@
+// Cuts the soil above an arc into vertical slices.
+import ./arc { Arc, slack }
+import ./bishop { Slice }
+import ./section { Section }
+
+const water_weight = 9.81  // kN/m3
+
+// Two cuts that are closer than this many metres count as one.
+const thinnest = 0.0005
+
+// The places where a slice has to end, so that each has a straight top, one soil under it, and an
+// even load. The first and last are the arc's ends.
+fn breaks(section: Section, arc: Arc) -> List<F64> {
+  ground = section.ground
+  var places = List<F64>()
+  for i in ground.segment_at(arc.left.x)..=ground.segment_at(arc.right.x) {
+    places.push(ground.point(i).x)
+  }
+
+  for layer in section.strata.layers { places.append(arc.crossings(layer.base)) }
+  if section.water is some(water) { places.append(arc.crossings(water)) }
+  for load in section.loads { places.extend([load.span.low, load.span.high]) }
+  places.retain(x => arc.left.x < x < arc.right.x - thinnest)
+  places.sort_by(x => x)
+
+  var kept: List<F64> = [arc.left.x]
+  for x in places {
+    if x > kept[kept.size - 1] + thinnest { kept.push(x) }
+  }
+
+  kept.push(arc.right.x)
+  kept
+}
+
+// The weight of a column of soil, in kPa.
+fn column_weight(section: Section, x: F64, surface: F64, bottom: F64, water_level: F64) -> F64 {
+  var weight = 0.0, top = surface
+  for layer in section.strata.layers {
+    if top <= bottom { break }
+    floor = max(layer.base.height_at(x), bottom)
+    if floor >= top { continue }  // The layer has been dug away here, or has pinched out.
+    wet_top = water_level.clamp(floor, top)
+    weight += (top - wet_top) * layer.soil.weight + (wet_top - floor) * layer.soil.saturated_weight
+    top = floor
+  }
+
+  weight
+}
+
+// A point that's on a boundary belongs to the layer above it.
+fn layer_at(section: Section, x: F64, y: F64) -> Size {
+  layers = section.strata.layers
+  upper = layers[..layers.size - 1]
+  upper.find_where(layer => layer.base.height_at(x) <= y + slack) else upper.size
+}
+
+fn slice(section: Section, arc: Arc, left: F64, right: F64, angle: F64) -> Slice {
+  x = (left + right) / 2.0
+  surface = section.ground.height_at(x)
+
+  // They can differ by rounding where the arc meets a corner.
+  bottom = min(arc.height_at(x), surface)
+  water_level = min(section.water?.height_at(x) else bottom, surface)
+  layer = layer_at(section, x, bottom)
+  soil = section.strata.layers[layer].soil
+  Slice {
+    x,
+    width: right - left,
+    height: surface - bottom,
+    layer,
+    sin_alpha: -angle.sin(),
+    cos_alpha: angle.cos(),
+    weight: (right - left) * column_weight(section, x, surface, bottom, water_level),
+    load: section.loads.sum(load => {
+      load.pressure * max(min(right, load.span.high) - max(left, load.span.low), 0.0)
+    }),
+    pore_pressure: water_weight * max(water_level - bottom, 0.0),
+    cohesion: soil.cohesion,
+    tan_friction: soil.friction.to_radians().tan(),
+  }
+}
+
+// Returns the slices from left to right, with their angles set for a slide to the right. The arc
+// has to lie between the ground and the firm base.
+//
+// The slices span equal angles and not equal widths, which keeps a steep end accurate.
+pub fn cut(section: Section, arc: Arc) -> List<Slice> {
+  places = breaks(section, arc)
+  angles = places.map(x => arc.angle_at(x))
+  whole = angles[angles.size - 1] - angles[0]
+
+  var slices = List<Slice>()
+  for i in 1..places.size {
+    sweep = angles[i] - angles[i - 1]
+    count = (sweep / whole * F64(section.settings.slices)).ceil().to_int(1)
+      else panic("the breaks are in order and apart")
+    step = sweep / F64(count)
+    var left = places[i - 1]
+    for n in 1..=count {
+      angle = angles[i - 1] + step * F64(n)
+      right = if n == count { places[i] } else { arc.x_at(angle) }
+      slices.push(slice(section, arc, left, right, angle - step / 2.0))
+      left = right
+    }
+  }
+
+  slices
+}

@@ -1,0 +1,92 @@
+import math { pi }
+import ./bishop
+import ./outline { Point }
+import ./samples { layered, section_of }
+
+const half_circle = Arc(Point { x: -5.0, y: 0.0 }, Point { x: 5.0, y: 0.0 }, 1.0)
+
+test "a half circle weighs what its area does" {
+  slices = cut(
+    section_of("""
+      ground -9,0 9,0
+      layer clay weight 20 cohesion 1 friction 0
+      base -9,-9 9,-9
+      """),
+    half_circle,
+  )
+  expect slices.size == 30
+  expect slices.sum(slice => slice.weight).is_near(20.0 * pi * 12.5, 1.0)
+  expect slices.all(slice => slice.pore_pressure == 0.0 and slice.load == 0.0)
+}
+
+test "water above the ground counts only up to the ground" {
+  slices = cut(
+    section_of("""
+      ground -9,0 9,0
+      layer clay weight 10 saturated 20 cohesion 1 friction 0
+      base -9,-9 9,-9
+      water -9,4 9,4
+      """),
+    half_circle,
+  )
+  for slice in slices {
+    expect slice.pore_pressure.is_near(9.81 * slice.height, 1e-9)
+    expect slice.weight.is_near(20.0 * slice.height * slice.width, 1e-9)
+  }
+}
+
+test "slices end at a boundary, and carry only the loads that are on them" {
+  slices = cut(
+    section_of("""
+      ground -9,0 9,0
+      layer dug-away weight 900 cohesion 9 friction 0
+      base -9,2 9,2
+      layer sand weight 20 cohesion 1 friction 0
+      base -9,-4 9,-4
+      layer clay weight 20 cohesion 2 friction 0
+      base -9,-9 9,-9
+      load 10 from -8 to -4.5
+      load 100 from -4.75 to 1
+      """),
+    half_circle,
+  )
+  expect slices.filter(slice => slice.layer == 2).sum(slice => slice.width).is_near(6.0, 1e-9)
+  expect slices.all(slice => slice.layer > 0 and slice.cohesion == F64(slice.layer))
+  expect slices.sum(slice => slice.weight).is_near(20.0 * pi * 12.5, 1.0)
+  expect slices.sum(slice => slice.load).is_near(5.0 + 575.0, 1e-9)
+}
+
+// Fredlund and Krahn (1977), case 1, whose feet and pounds serve as any other consistent units.
+test "a published circle has its published factor, 2.08" {
+  section = section_of("""
+    ground 0,60 60,60 140,20 170,20
+    layer soil weight 120 cohesion 600 friction 20
+    base 0,0 170,0
+    """)
+  arc = Arc {
+    left: Point { x: 120.0 - 5500.0.sqrt(), y: 60.0 },
+    right: Point { x: 120.0 + 1500.0.sqrt(), y: 20.0 },
+    centre: Point { x: 120.0, y: 90.0 },
+    radius: 80.0,
+  }
+
+  expect bishop.solve(cut(section, arc), 100) is some(factor) and factor.is_near(2.08, 0.01)
+}
+
+type Tenths = Int where 0 <= it <= 190
+type Percent = Int where 40 <= it <= 70
+
+test "the slices cover the arc, with no gap and no overlap" (a: Tenths, b: Tenths, bend: Percent) {
+  left = Point { x: F64(a) / 10.0, y: 20.0 }
+  right = Point { x: 40.0 + F64(b) / 20.0, y: 10.0 }
+  slices = cut(section_of(layered), Arc(left, right, F64(bend) / 100.0))
+  expect slices.size >= 30
+
+  var reached = left.x
+  for slice in slices {
+    expect slice.width > 0.0 and (slice.x - slice.width / 2.0).is_near(reached, 1e-9)
+    reached += slice.width
+  }
+
+  expect reached.is_near(right.x, 1e-9)
+}
