@@ -1,4 +1,5 @@
 // Reads a section file. README.md describes the format.
+import ./ground { Ground }
 import ./outline { Outline, metres }
 import ./section { Load, Section, Settings, Span }
 import ./strata { Layer, Soil, Strata }
@@ -113,7 +114,13 @@ fn Draft.finish(self) -> Section {
     }
   }
 
-  Section { ground, strata: @strata, water: @water, loads: @loads, settings: @settings }
+  Section {
+    ground: Ground(ground),
+    strata: @strata,
+    water: @water,
+    loads: @loads,
+    settings: @settings,
+  }
 }
 
 pub fn parse(input: [u8]) -> Section {

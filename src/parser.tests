@@ -32,7 +32,7 @@ test "every part of the format is read" {
     grid 8
     iterations 50
     """)
-  expect section.ground.vertices.size == 5
+  expect section.ground.outline.vertices.size == 5
   expect section.water?.height_at(31.0) == 1.5
   expect section.firm_base().height_at(3.0) == -5.0
   expect section.strata.layers.map(layer => layer.soil) == [

@@ -1,4 +1,5 @@
 // All that the engineer describes: a cross-section, and how to search it.
+import ./ground { Ground }
 import ./outline { Outline }
 import ./strata { Strata }
 
@@ -19,7 +20,7 @@ pub data Settings {
 
 // Each base, and the water table, reaches at least as far as the ground does on both sides.
 pub data Section {
-  ground: Outline,
+  ground: Ground,
   strata: Strata,
   water: Outline?,
   loads: List<Load>,

@@ -11,7 +11,7 @@ const thinnest = 0.0005
 // The places where a slice has to end, so that each has a straight top, one soil under it, and an
 // even load. The first and last are the arc's ends.
 fn breaks(section: Section, arc: Arc) -> List<F64> {
-  ground = section.ground
+  ground = section.ground.outline
   var places = List<F64>()
   for i in ground.segment_at(arc.left.x)..=ground.segment_at(arc.right.x) {
     places.push(ground.point(i).x)
@@ -56,7 +56,7 @@ fn layer_at(section: Section, x: F64, y: F64) -> Size {
 
 fn slice(section: Section, arc: Arc, left: F64, right: F64, angle: F64) -> Slice {
   x = (left + right) / 2.0
-  surface = section.ground.height_at(x)
+  surface = section.ground.outline.height_at(x)
 
   // They can differ by rounding where the arc meets a corner.
   bottom = min(arc.height_at(x), surface)

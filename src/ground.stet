@@ -1,0 +1,49 @@
+// The ground's outline, with places on it given by their distance along it. Unlike an x, that can
+// name a point partway down a vertical face.
+import ./outline { Outline, Point, Vertex, metres }
+
+pub type Ground {
+  pub readonly outline: Outline,
+  pub readonly distances: List<F64>,  // from the left end to each vertex, in metres
+}
+
+pub fn Ground.new(take outline: Outline) -> Ground {
+  var distances: List<F64> = [0.0]
+  for i in 1..outline.vertices.size {
+    distances.push(distances[i - 1] + outline.point(i - 1).distance_to(outline.point(i)))
+  }
+
+  Ground { outline, distances }
+}
+
+pub fn Ground.length(self) -> F64 { @distances[@distances.size - 1] }
+
+pub fn Ground.point_at(self, distance: F64) -> Point {
+  next = @distances.partition_point(reached => reached <= distance)
+  from = @outline.point(next - 1)
+  if next == @distances.size { return from }
+  share = (distance - @distances[next - 1]) / (@distances[next] - @distances[next - 1])
+  from.toward(@outline.point(next), share)
+}
+
+// Returns the distances at which the ground reaches x and leaves it, which differ only at a
+// vertical face. The x has to be on the ground.
+pub fn Ground.distances_at(self, x: F64) -> (F64, F64) {
+  first = @outline.vertices.partition_point(vertex => metres(vertex.x) < x)
+  beyond = @outline.vertices.partition_point(vertex => metres(vertex.x) <= x)
+  if first < beyond { return (@distances[first], @distances[beyond - 1]) }
+  point = Point { x, y: @outline.height_at(x) }
+  distance = @distances[first - 1] + @outline.point(first - 1).distance_to(point)
+  (distance, distance)
+}
+
+test "places are found on slopes and on a vertical face" {
+  corners = [(0, 9), (4, 6), (4, 6), (4, 0), (9, 0)]
+  ground = Ground(Outline(corners.map(((x, y)) => Vertex { x: x * 1000, y: y * 1000 })))
+  expect ground.length() == 16.0
+  expect ground.point_at(0.0) == Point { x: 0.0, y: 9.0 }
+  expect ground.point_at(8.0) == Point { x: 4.0, y: 3.0 }
+  expect ground.point_at(16.0) == Point { x: 9.0, y: 0.0 }
+  expect [0.0, 2.0, 4.0, 9.0].map(x => ground.distances_at(x))
+    == [(0.0, 0.0), (2.5, 2.5), (5.0, 11.0), (16.0, 16.0)]
+}

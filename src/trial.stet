@@ -1,0 +1,72 @@
+// Tries one circle.
+import ./arc { Arc, Bend, slack }
+import ./bishop { Factor, Slice }
+import ./outline { Point }
+import ./section { Section }
+import ./slicing
+
+// A circle, by the distances along the ground of its two ends, and how deeply it hangs between
+// them.
+pub data Trial { left: F64, right: F64, bend: Bend }
+
+// Why a circle isn't a way for the ground to slide.
+pub table Invalid | description: Str {
+  leaves_ground   | "leave the ground"
+  cuts_firm_base  | "cut the firm base"
+  too_thin        | "are too thin"
+  balanced        | "have nothing to drive them"
+}
+
+pub type Direction = left | right
+
+// A circle that has been solved.
+pub data Slip { trial: Trial, arc: Arc, direction: Direction, slices: List<Slice>, factor: Factor }
+
+pub type Outcome = solved(Slip) | invalid(Invalid) | unconverged
+
+// A circle's ends have to be this many metres apart in x.
+const narrowest = 0.01
+
+// The share of the slices' pushes that's left over when they cancel, because slices are finite.
+const balance_tolerance = 1e-3
+
+// Returns the points at a circle's two ends, or none if there's no room for an arc between them.
+pub fn ends(section: Section, left: F64, right: F64) -> (Point, Point)? {
+  (from, to) = (section.ground.point_at(left), section.ground.point_at(right))
+  if to.x - from.x < narrowest { none } else { (from, to) }
+}
+
+// The ground is straight between its vertices, so only a vertex can dip below the arc.
+fn leaves_ground(section: Section, trial: Trial, arc: Arc) -> Bool {
+  for i, distance in section.ground.distances {
+    if trial.left < distance < trial.right and arc.passes_above(section.ground.outline.point(i)) {
+      return true
+    }
+  }
+
+  false
+}
+
+pub fn analyse(section: Section, trial: Trial) -> Outcome {
+  (left, right) = ends(section, trial.left, trial.right) else return :invalid(:too_thin)
+  arc = Arc(left, right, trial.bend)
+  if leaves_ground(section, trial, arc) { return :invalid(:leaves_ground) }
+  if arc.depth_below(section.firm_base()) > slack { return :invalid(:cuts_firm_base) }
+  if arc.depth_below(section.ground.outline) < section.settings.min_depth - slack {
+    return :invalid(:too_thin)
+  }
+
+  var slices = slicing.cut(section, arc)
+  push = slices.sum(slice => slice.driving())
+  if push.abs() <= balance_tolerance * slices.sum(slice => slice.driving().abs()) {
+    return :invalid(:balanced)
+  }
+
+  direction: Direction = if push > 0.0 { :right } else { :left }
+  if direction == :left {
+    for edit slice in slices { slice.sin_alpha = -slice.sin_alpha }
+  }
+
+  factor = bishop.solve(slices, section.settings.iterations) else return :unconverged
+  :solved(Slip { trial, arc, direction, slices, factor })
+}
