@@ -1,0 +1,110 @@
+// Chooses the places along the ground where the first circles begin and end. All of them are
+// distances along the ground.
+//
+// Even steps alone would miss a small face in a wide section, a narrow load or a thin seam, so more
+// stations are set around each of those.
+import ./ground { Ground }
+import ./outline { Outline }
+import ./section { Section, Span }
+
+// The part of the ground where one end of a circle may be.
+pub data Reach { low: F64, high: F64 }
+
+pub fn Reach.new(ground: Ground, span: Span?) -> Reach {
+  limits = span else return Reach { low: 0.0, high: ground.length() }
+  Reach { low: ground.distances_at(limits.low).0, high: ground.distances_at(limits.high).1 }
+}
+
+// A vertex that's within this many metres of a straight line isn't a corner.
+const straight = 0.01
+
+// Returns the two ends of the ground and at most `count` corners between them, in order. Each one
+// that's added is the vertex that's farthest from the line through those chosen so far.
+fn corners(ground: Ground, count: Int) -> List<F64> {
+  var chosen: List<Int> = [0, ground.distances.size - 1]
+  for _ in 0..count {
+    var farthest: (Int, Int)? = none, greatest = straight
+    for at in 1..chosen.size {
+      (from, to) = (ground.outline.point(chosen[at - 1]), ground.outline.point(chosen[at]))
+      for index in chosen[at - 1] + 1..chosen[at] {
+        point = ground.outline.point(index)
+        area = (to.x - from.x) * (point.y - from.y) - (to.y - from.y) * (point.x - from.x)
+        offset = area.abs() / from.distance_to(to)
+        if offset > greatest {
+          greatest = offset
+          farthest = (at, index)
+        }
+      }
+    }
+
+    (at, index) = farthest else break
+    chosen.insert(at, index)
+  }
+
+  chosen.map(index => ground.distances[index])
+}
+
+fn is_buried(base: Outline, ground: Ground, distance: F64) -> Bool {
+  point = ground.point_at(distance)
+  base.height_at(point.x) < point.y
+}
+
+// Finds where a base comes out of the ground, if it's buried at just one of the two distances.
+fn outcrop(base: Outline, ground: Ground, from: F64, to: F64) -> F64? {
+  starts_buried = is_buried(base, ground, from)
+  if starts_buried == is_buried(base, ground, to) { return none }
+
+  var buried = if starts_buried { from } else { to }, bare = if starts_buried { to } else { from }
+  for _ in 0..60 {
+    middle = (buried + bare) / 2.0
+    if is_buried(base, ground, middle) { buried = middle } else { bare = middle }
+  }
+
+  buried
+}
+
+// Sorts the places, and drops any that's within a millimetre of the one before.
+fn tidied(places: [F64]) -> List<F64> {
+  var kept = List<F64>()
+  for place in places.sorted_by(each => each) {
+    if kept.last() is not some(last) or place > last + 0.001 { kept.push(place) }
+  }
+
+  kept
+}
+
+// The places where the ground turns, a base comes out of it, or a load begins or ends.
+fn landmarks(section: Section) -> List<F64> {
+  ground = section.ground
+  turns = corners(ground, section.settings.grid)
+  var places = copy turns
+  for layer in section.strata.layers {
+    for i in 1..turns.size {
+      if outcrop(layer.base, ground, turns[i - 1], turns[i]) is some(place) { places.push(place) }
+    }
+  }
+
+  for load in section.loads {
+    places.extend([ground.distances_at(load.span.low).1, ground.distances_at(load.span.high).0])
+  }
+
+  tidied(places)
+}
+
+// Returns the stations within the reach, in order.
+pub fn within(section: Section, reach: Reach) -> List<F64> {
+  steps = section.settings.grid
+  marks = landmarks(section)
+  var places: List<F64> = [reach.high] + marks
+  for i in 0..steps {
+    places.push(reach.low + (reach.high - reach.low) * F64(i) / F64(steps))
+  }
+
+  // A slip at a feature is about the feature's size, so these are set by that size.
+  for i in 1..marks.size {
+    gap = marks[i] - marks[i - 1]
+    places.extend([marks[i - 1] - gap, marks[i - 1] + gap / 2.0, marks[i] + gap])
+  }
+
+  tidied(places.filter(place => reach.low <= place <= reach.high))
+}

@@ -1,0 +1,29 @@
+import ./samples { section_of }
+
+const small_face = """
+  ground 0,3 200,3 400,3 404,0 1000,0
+  layer sand weight 20 cohesion 1 friction 30
+  base 0,1.2 1000,1.2
+  layer clay weight 20 cohesion 9 friction 20
+  base 0,-9 1000,-9
+  load 50 from 700 to 701
+  grid 2
+
+  """
+
+test "corners, outcrops and the edges of loads are landmarks, and a straight vertex isn't" {
+  expect landmarks(section_of(small_face)).map(place => place.round_to(6))
+    == [0.0, 400.0, 403.0, 405.0, 701.0, 702.0, 1001.0]
+}
+
+test "stations gather at a small face, and include the ends of their reach" {
+  section = section_of(small_face)
+  reach = Reach(section.ground, Span { low: 390.0, high: 409.0 })
+  expect within(section, reach).map(place => place.round_to(6))
+    == [390.0, 397.0, 400.0, 401.0, 401.5, 403.0, 404.0, 405.0, 406.0, 407.0, 410.0]
+}
+
+test "a reach of one point has one station" {
+  section = section_of(small_face)
+  expect within(section, Reach(section.ground, Span { low: 9.0, high: 9.0 })) == [9.0]
+}

@@ -1,0 +1,61 @@
+// Tries circles, counts how each one ends, and keeps the weakest.
+import ./bishop { Factor }
+import ./section { Section }
+import ./trial { Invalid, Outcome, Slip, Trial, analyse }
+
+pub type Tally {
+  pub readonly tried: Int = 0,
+  pub readonly solved: Int = 0,
+  pub readonly invalid: Int = 0,
+  pub readonly unconverged: Int = 0,
+  pub readonly invalid_by_reason: Map<Invalid, Int> = Map(),
+  pub readonly weakest: Slip? = none,
+  pub readonly history: ProofOnly<List<Outcome>> = proof_only([]),
+}
+  // The counts add up, and each is the number of circles that ended that way.
+  claim @solved + @invalid + @unconverged == @tried
+  claim @tried == @history.size
+  claim @solved == @history.count(outcome => outcome is :solved(_))
+  claim @invalid == @history.count(outcome => outcome is :invalid(_))
+  claim @unconverged == @history.count(outcome => outcome is :unconverged)
+  claim @invalid == @invalid_by_reason.values().sum()
+
+  // No circle that was solved has a lower factor than the weakest, which is one of them.
+  claim every outcome in @history {
+    if outcome is :solved(slip) { @weakest is some(weakest) and weakest.factor <= slip.factor }
+  }
+  claim if @weakest is some(weakest) {
+    any outcome in @history { outcome is :solved(slip) and identical(slip, weakest) }
+  }
+
+pub fn Tally.new() -> Tally { Tally {} }
+
+// Returns the circle's factor if it was solved. package.stet lets only this module call `analyse`,
+// so no circle goes uncounted.
+pub fn Tally.try_circle(edit self, section: Section, trial: Trial) -> Factor? {
+  claim identical(@history, old @history + [analyse(section, trial)])
+
+  @record(analyse(section, trial))
+}
+
+fn Tally.record(edit self, take outcome: Outcome) -> Factor? {
+  claim identical(@history, old @history + [old outcome])
+
+  @history = proof_only(@history + [outcome])
+  @tried += 1
+  match take outcome {
+    :invalid(reason) => {
+      @invalid += 1
+      @invalid_by_reason.get_or_insert(reason, 0) += 1
+    }
+    :unconverged => @unconverged += 1
+    :solved(slip) => {
+      @solved += 1
+      factor = slip.factor
+      if @weakest is not some(weakest) or factor < weakest.factor { @weakest = slip }
+      return factor
+    }
+  }
+
+  none
+}
