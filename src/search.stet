@@ -1,5 +1,5 @@
-// Looks for the weakest circle.
-import ./arc { Bend, bend_reaching }
+// Looks for the weakest circle: first over a grid, and then closely around the grid's worst ones.
+import ./arc { Bend, bend_reaching, deepest, flattest }
 import ./bishop { Factor }
 import ./section { Section }
 import ./stations { Reach }
@@ -7,6 +7,12 @@ import ./tally { Tally }
 import ./trial { Trial, ends }
 
 const bend_steps = 8
+const candidates_to_refine = 16
+
+// Refining moves each end by a share of the distance between the ends, and the bend by that share.
+const first_step = 0.125
+const last_step = 0.00005
+const max_rounds = 400
 
 data Candidate { trial: Trial, factor: Factor }
 
@@ -46,8 +52,90 @@ fn scan(edit tally: Tally, section: Section) -> Grid {
   }))
 }
 
+fn is_local_minimum(grid: Grid, row: Int, column: Int, factor: Factor) -> Bool {
+  for near_row in row - 1..=row + 1 {
+    for near_column in column - 1..=column + 1 {
+      if grid.get(near_row)?.get(near_column) is some(some(near)) and near.factor < factor {
+        return false
+      }
+    }
+  }
+
+  true
+}
+
+// The lowest factors would all be neighbours, and refine to the same circle. So the bottom of each
+// separate hollow comes first, and the others only fill the places that are left.
+fn worst_candidates(grid: Grid) -> List<Candidate> {
+  var minima = List<Candidate>(), others = List<Candidate>()
+  for row, cells in grid {
+    for column, cell in cells {
+      candidate = cell else continue
+      edit group = if is_local_minimum(grid, row, column, candidate.factor) {
+        minima
+      } else {
+        others
+      }
+
+      group.push(candidate)
+    }
+  }
+
+  minima.sort_by(candidate => candidate.factor)
+  others.sort_by(candidate => candidate.factor)
+  minima.append(others)
+  minima.truncate(candidates_to_refine)
+  minima
+}
+
+// The circles that are one step from this one, in any of its three numbers.
+fn neighbours(section: Section, trial: Trial, step: F64) -> List<Trial> {
+  left_reach = Reach(section.ground, section.settings.left_end)
+  right_reach = Reach(section.ground, section.settings.right_end)
+  stride = step * (trial.right - trial.left)
+  moves = [-1.0, 0.0, 1.0]
+  var found = List<Trial>()
+  for left_move in moves {
+    for right_move in moves {
+      left = (trial.left + left_move * stride).clamp(left_reach.low, left_reach.high)
+      right = (trial.right + right_move * stride).clamp(right_reach.low, right_reach.high)
+      for move in moves {
+        found.push_unique(Trial {
+          left,
+          right,
+          bend: (trial.bend + move * step).clamp(flattest, deepest),
+        })
+      }
+
+      // This lets a circle slide along a base that it touches.
+      if critical_bends(section, left, right).min_by(bend => (bend - trial.bend).abs())
+          is some(bend) {
+        found.push_unique(Trial { left, right, bend })
+      }
+    }
+  }
+
+  found.filter(near => near != trial)
+}
+
+// A pattern search. It moves to the weakest neighbour, or looks closer if none is weaker.
+fn refine(edit tally: Tally, section: Section, start: Candidate) {
+  var current = start, step = first_step
+  for _ in 0..max_rounds {
+    near = weakest_of(edit tally, section, neighbours(section, current.trial, step))
+    if near is some(weaker) and weaker.factor < current.factor * (1.0 - 1e-7) {
+      current = weaker
+      step = min(step * 1.5, first_step)
+    } else {
+      step /= 2.0
+      if step < last_step { return }
+    }
+  }
+}
+
 pub fn search(section: Section) -> Tally {
   var tally = Tally.new()
-  _ = scan(edit tally, section)
+  grid = scan(edit tally, section)
+  for candidate in worst_candidates(grid) { refine(edit tally, section, candidate) }
   tally
 }
