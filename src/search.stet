@@ -44,10 +44,10 @@ type Grid = List<List<Candidate?>>
 fn scan(edit tally: Tally, section: Section) -> Grid {
   lefts = stations.within(section, Reach(section.ground, section.settings.left_end))
   rights = stations.within(section, Reach(section.ground, section.settings.right_end))
-  even_bends = List.filled_by(bend_steps, i => Bend(F64(i + 1) / F64(bend_steps)))
   lefts.map(left => rights.map(right => {
     if left >= right { return none }
-    bends = even_bends + critical_bends(section, left, right)
+    var bends = critical_bends(section, left, right)
+    for i in 1..=bend_steps { bends.push(F64(i) / F64(bend_steps)) }
     weakest_of(edit tally, section, bends.map(bend => Trial { left, right, bend }))
   }))
 }

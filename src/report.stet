@@ -1,0 +1,116 @@
+// Writes what a search found, for the engineer.
+import unicode { Align }
+import ./bishop { Factor, Slice }
+import ./edges
+import ./outline { Outline, Point }
+import ./section { Section }
+import ./tally { Tally }
+import ./trial { Invalid, Slip }
+
+// Whitman and Bailey's limit, below which a slice's normal force is unrealistically large.
+const lowest_reliable_m_alpha = 0.2
+
+fn fixed(value: F64, places: Int) -> Text {
+  text = value.to_fixed(places)
+  if text.to_float() == 0.0 { text.trim_prefix("-") } else { text }
+}
+
+// This rounds down, so that a slope at 0.9996 isn't said to stand.
+fn factor_text(factor: Factor) -> Text { fixed((factor * 1000.0).floor() / 1000.0, 3) }
+
+fn point_text(point: Point) -> Text { "({fixed(point.x, 3)}, {fixed(point.y, 3)})" }
+
+pub fn counts(tally: Tally) -> Text {
+  var text = "Circles tried: {tally.tried} = {tally.solved} solved + {tally.invalid} invalid"
+    + " + {tally.unconverged} unconverged\n"
+  reasons = Invalid.all.filter_map(reason => {
+    "{try tally.invalid_by_reason.get(reason)} {reason.description}"
+  })
+
+  if not reasons.is_empty() { text.add("Invalid: {reasons.join(", ")}\n") }
+  text
+}
+
+fn summary(slip: Slip) -> Text {
+  verdict = if slip.factor < 1.0 { " (below 1: the slope fails)" } else { "" }
+  """
+    Lowest factor of safety: {factor_text(slip.factor)}{verdict}
+    Circle: centre {point_text(slip.arc.centre)}, radius {fixed(slip.arc.radius, 3)} m
+    Slip: from {point_text(slip.arc.left)} to {point_text(slip.arc.right)}, sliding {slip.direction.name}
+
+    """
+}
+
+fn is_under_water(section: Section) -> Bool {
+  water = section.water else return false
+  water.find_rise_above(section.ground.outline) is not none
+}
+
+// At the upper end m-alpha is small only because the base is steep, which does no harm.
+fn has_unreliable_toe(slip: Slip) -> Bool {
+  slip.slices.any(slice => {
+    slice.sin_alpha < 0.0
+      and slice.tan_friction > 0.0
+      and slice.m_alpha(slip.factor) < lowest_reliable_m_alpha
+  })
+}
+
+fn warnings(section: Section, tally: Tally, slip: Slip) -> List<Text> {
+  var found = edges.reached(section, slip)
+    .map(edge => "the circle is at the search's edge:\n  {edge.description}")
+  if tally.unconverged > 0 {
+    found.push("some circles didn't converge, and one may be weaker. Raise iterations.")
+  }
+
+  if has_unreliable_toe(slip) {
+    found.push(
+      "m-alpha is below {lowest_reliable_m_alpha} at the toe, so the factor is unreliable."
+    )
+  }
+
+  if is_under_water(section) {
+    found.push("the water table is above the ground in places. It's taken to drain away there.")
+  }
+
+  found
+}
+
+fn slice_row(section: Section, number: Int, slice: Slice, factor: Factor) -> List<Text> {
+  [
+    "{number}",
+    fixed(slice.x, 2),
+    fixed(slice.width, 3),
+    fixed(slice.height, 2),
+    fixed(slice.sin_alpha.atan2(slice.cos_alpha).to_degrees(), 1),
+    fixed(slice.weight, 2),
+    fixed(slice.load, 2),
+    fixed(slice.pore_pressure, 2),
+    if factor == 0.0 { "-" } else { fixed(slice.m_alpha(factor), 3) },
+    fixed(slice.resisting(factor), 2),
+    fixed(slice.driving(), 2),
+    section.strata.layers[slice.layer].soil.name,
+  ]
+}
+
+fn slice_table(section: Section, slip: Slip) -> Text {
+  var rows: List<List<Text>> = [
+    "slice x width height alpha weight load pore m-alpha resist drive soil".words().map(w => w),
+    ["", "m", "m", "m", "deg", "kN/m", "kN/m", "kPa", "", "kN/m", "kN/m"],
+  ]
+  for index, slice in slip.slices { rows.push(slice_row(section, index + 1, slice, slip.factor)) }
+
+  weight = fixed(slip.slices.sum(slice => slice.weight), 2)
+  load = fixed(slip.slices.sum(slice => slice.load), 2)
+  resisting = fixed(slip.slices.sum(slice => slice.resisting(slip.factor)), 2)
+  driving = fixed(slip.slices.sum(slice => slice.driving()), 2)
+  rows.push(["total", "", "", "", "", weight, load, "", "", resisting, driving])
+  unicode.format_table(rows, List.filled(11, Align.right))
+}
+
+// Returns none if no circle was solved.
+pub fn write(section: Section, tally: Tally) -> Text? {
+  slip = try tally.weakest
+  var text = summary(slip) + counts(tally)
+  for warning in warnings(section, tally, slip) { text.add("Warning: {warning}\n") }
+  text + "\n" + slice_table(section, slip)
+}

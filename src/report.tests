@@ -1,0 +1,81 @@
+import ./samples { layered, section_of }
+import ./search { search }
+import ./trial { Trial }
+
+fn report_on(text: Str) -> Text {
+  section = section_of(text + "\ngrid 6")
+  write(section, search(section)) else panic("a circle is solved")
+}
+
+fn number(word: Str) -> F64 { word.to_float() else panic("{word} is a number") }
+
+const slope = "ground 0,10 20,10 40,0 60,0\n"
+const clay = "layer clay weight 20 cohesion 10 friction 25\nbase 0,-9 60,-9\n"
+
+expect factor_text(0.9996) == "0.999"
+expect fixed(-0.001, 2) == "0.00"
+
+test "the printed factor follows by hand from the printed slices" {
+  lines = report_on(layered).lines()
+  factor = number(lines[0].words().list()[4])
+  var resisting = 0.0, driving = 0.0
+  for line in lines {
+    [_, _, width, _, angle, weight, load, pore, _, _, _, soil] = line.words().list() else continue
+    (cohesion, friction) = match soil {
+      "fill" => (2.0, 32.0)
+      "clay" => (14.0, 18.0)
+      "till" => (10.0, 30.0)
+      else => continue
+    }
+
+    (alpha, tan_phi) = (number(angle).to_radians(), friction.to_radians().tan())
+    vertical = number(weight) + number(load)
+    resisting += (cohesion * number(width) + (vertical - number(pore) * number(width)) * tan_phi)
+      / (alpha.cos() + alpha.sin() * tan_phi / factor)
+    driving += vertical * alpha.sin()
+  }
+
+  expect factor.is_near(resisting / driving, 0.003)
+}
+
+test "the report has the tally's own circle and counts" {
+  section = section_of(slope + clay)
+  var tally = Tally.new()
+  for trial in [
+    Trial { left: 10.0, right: 20.0 + 500.0.sqrt(), bend: 0.5 },
+    Trial { left: 2.0, right: 2.0, bend: 0.5 },
+    Trial { left: 2.0, right: 12.0, bend: 0.5 },
+  ] {
+    _ = tally.try_circle(section, trial)
+  }
+
+  expect (write(section, tally) else "").lines()[1..5] == [
+    "Circle: centre (31.937, 25.811), radius 27.041 m",
+    "Slip: from (10.000, 10.000) to (40.000, 0.000), sliding right",
+    "Circles tried: 3 = 1 solved + 2 invalid + 0 unconverged",
+    "Invalid: 1 are too thin, 1 have nothing to drive them",
+  ]
+}
+
+test "each warning is given when it applies, and not otherwise" {
+  expect not report_on(slope + clay + "water 0,5 30,5 40,0 60,0").contains("Warning")
+  expect report_on(slope + clay + "left-end from 0 to 9")
+    .contains("Warning: the circle is at the search's edge:\n  its left end is at a limit")
+  expect report_on(slope + clay + "iterations 3").contains("Warning: some circles didn't converge")
+  expect report_on(slope + clay + "water 0,5 60,5").contains("Warning: the water table is above")
+  expect report_on("""
+    ground 0,0 60,0
+    layer crust weight 20 cohesion 0 friction 45
+    base 0,-0.5 60,-0.5
+    layer mud weight 15 cohesion 5 friction 0
+    base 0,-20 60,-20
+    load 200 from 20 to 30
+    """)
+    .contains("Warning: m-alpha is below 0.2")
+}
+
+test "soil with no strength has the factor 0" {
+  text = report_on(slope + "layer mud weight 20 cohesion 0 friction 0\nbase 0,-9 60,-9")
+  expect text.starts_with("Lowest factor of safety: 0.000 (below 1: the slope fails)\n")
+  expect not text.contains("NaN") and not text.contains("Infinity")
+}
