@@ -88,8 +88,12 @@ pub fn solve(slices: [Slice], max_iterations: Int) -> Factor? {
   for _ in 0..max_iterations {
     Shear { total, fall } = shear(slices, factor)
     if total.is_near(driving, tolerance * driving) { return Factor.of(factor) }
-    next = factor + total * (total - driving) / (driving * fall)
-    factor = if next > lowest { next } else { lowest + (factor - lowest) / 10.0 }
+    newton = factor + total * (total - driving) / (driving * fall)
+    next = if newton > lowest { newton } else { lowest + (factor - lowest) / 10.0 }
+
+    // Where an m_alpha is nearly 0, the shear is too steep for any float to meet the tolerance.
+    if next.is_near(factor, 1e-14 * factor) { return Factor.of(factor) }
+    factor = next
   }
 
   none

@@ -69,3 +69,8 @@ test "the factor satisfies Bishop's equation as the textbook writes it" (others:
   expect factor.is_near(resisting / driving, factor * 1e-7)
   expect slices.sum(each => each.resisting(factor)).is_near(resisting, resisting * 1e-7)
 }
+
+test "a root is found even where a light slice's m_alpha is almost 0" {
+  toe = slice(-45.0, each(1e-6, 1e-12, 1e-20), 0.0, 45.0)
+  expect factor_of([slice(45.0, 100.0, 1.0, 0.0), toe]).is_near(1.0, 1e-6)
+}

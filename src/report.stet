@@ -1,6 +1,7 @@
 // Writes what a search found, for the engineer.
 import unicode { Align }
 import ./bishop { Factor, Slice }
+import ./drawing
 import ./edges
 import ./outline { Outline, Point }
 import ./section { Section }
@@ -112,5 +113,5 @@ pub fn write(section: Section, tally: Tally) -> Text? {
   slip = try tally.weakest
   var text = summary(slip) + counts(tally)
   for warning in warnings(section, tally, slip) { text.add("Warning: {warning}\n") }
-  text + "\n" + slice_table(section, slip)
+  "{text}\n{slice_table(section, slip)}\n{drawing.draw(section, slip.arc)}"
 }

@@ -79,3 +79,65 @@ test "soil with no strength has the factor 0" {
   expect text.starts_with("Lowest factor of safety: 0.000 (below 1: the slope fails)\n")
   expect not text.contains("NaN") and not text.contains("Infinity")
 }
+
+// Lengths from a millimetre to hundreds of kilometres, so that odd shapes come up often.
+table Length | metres: F64 {
+  zero       | 0.0
+  tiny       | 0.001
+  small      | 0.02
+  middling   | 3.0
+  large      | 40.0
+  huge       | 90_000.0
+}
+
+data Step { run: Length, rise: Length, is_down: Bool }
+type Friction = Int where 0 <= it <= 89
+
+test "any shape of ground gets a report or has no solved circle, and none is unconverged" (
+  steps: [Step; 4],
+  cohesion: Length,
+  friction: Friction,
+  water: Length,
+  load: Length,
+  min_depth: Length,
+) {
+  var ground = "ground -1,0 0,0", x = 0.0, y = 0.0
+  for step in steps {
+    x += step.run.metres
+    y += if step.is_down { -step.rise.metres } else { step.rise.metres }
+    ground.add(" {x},{y}")
+  }
+
+  section = section_of("""
+    {ground}
+    layer peat weight 8 cohesion {cohesion.metres} friction {friction}
+    base -1,0 {x},-3
+    layer clay weight 20 cohesion 5 friction {89 - friction}
+    base -1,-1e6 {x},-1e6
+    water -1,{-water.metres} {x},0
+    load {load.metres} from -0.5 to 0
+    min-depth {min_depth.metres.clamp(0.01, 1000.0)}
+    grid 2
+    slices 10
+    """)
+  tally = search(section)
+  expect tally.unconverged == 0
+  text = write(section, tally) else return
+  expect not text.contains("NaN") and not text.contains("Infinity")
+}
+
+test "a circle whose root is within rounding of an m-alpha of 0 is solved" {
+  section = section_of("""
+    ground -1,0 0,0 90000,40 180000,40
+    layer peat weight 8 cohesion 90000 friction 84
+    base -1,0 180000,-3
+    layer clay weight 20 cohesion 5 friction 5
+    base -1,-1e6 180000,-1e6
+    water -1,-90000 180000,0
+    load 90000 from -0.5 to 0
+    min-depth 1000
+    grid 2
+    slices 10
+    """)
+  expect search(section).unconverged == 0
+}

@@ -27,6 +27,9 @@ pub type Outcome = solved(Slip) | invalid(Invalid) | unconverged
 // A circle's ends have to be this many metres apart in x.
 const narrowest = 0.01
 
+// Only a near-vertical sliver has a larger radius, and rounding would put its slices out of order.
+const largest_radius = 1e9
+
 // The share of the slices' pushes that's left over when they cancel, because slices are finite.
 const balance_tolerance = 1e-3
 
@@ -50,6 +53,7 @@ fn leaves_ground(section: Section, trial: Trial, arc: Arc) -> Bool {
 pub fn analyse(section: Section, trial: Trial) -> Outcome {
   (left, right) = ends(section, trial.left, trial.right) else return :invalid(:too_thin)
   arc = Arc(left, right, trial.bend)
+  if arc.radius > largest_radius { return :invalid(:too_thin) }
   if leaves_ground(section, trial, arc) { return :invalid(:leaves_ground) }
   if arc.depth_below(section.firm_base()) > slack { return :invalid(:cuts_firm_base) }
   if arc.depth_below(section.ground.outline) < section.settings.min_depth - slack {

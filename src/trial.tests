@@ -52,3 +52,12 @@ test "a circle's factor, and whether it's underground, match the model's" (
     :unconverged => expect false
   }
 }
+
+test "a sliver off an enormous cliff is too thin" {
+  section = section_of("""
+    ground -1,0 0,0 0.02,-90000 0.04,-180000
+    layer clay weight 20 cohesion 5 friction 0
+    base -1,-1e6 1,-1e6
+    """)
+  expect analyse(section, Trial { left: 0.99, right: 170_000.0, bend: 0.01 }) is :invalid(:too_thin)
+}

@@ -1,0 +1,42 @@
+import ./samples { section_of }
+
+fn drawn(text: Str, left: Point, right: Point) -> Text {
+  draw(section_of(text), Arc(left, right, 0.7))
+}
+
+const expected_picture: [u8] = embed "../test/drawing.out"
+const clay = "\nlayer clay weight 20 cohesion 9 friction 20\nbase -9000,-4 9000,-4"
+
+test "every part of a section is drawn in its place" {
+  picture = drawn(
+    """
+      ground 0,8 24,8 40,0 60,0 60,4 72,4
+      layer sand weight 20 cohesion 0 friction 33
+      base 0,3 72,3
+      water 0,2 36,-2 72,-2
+      load 10 from 12 to 20
+      """
+      + clay,
+    Point { x: 15.5, y: 8.0 },
+    Point { x: 45.5, y: 0.0 },
+  )
+  expect picture.bytes == expected_picture
+}
+
+test "a small slip in a wide section is shown close up" {
+  picture = drawn(
+    "ground -9000,2 0,2 2,0 9000,0" + clay,
+    Point { x: -1.0, y: 2.0 },
+    Point { x: 2.0, y: 0.0 },
+  )
+  expect picture.contains(" -6.4 ") and picture.contains(" 7.4\n") and picture.contains("ooo")
+}
+
+test "a tall section is squeezed, and the drawing says so" {
+  picture = drawn(
+    "ground 0,900 9,900 20,0 30,0" + clay,
+    Point { x: 1.0, y: 900.0 },
+    Point { x: 20.0, y: 0.0 },
+  )
+  expect picture.lines().size < 50 and picture.contains("Heights are drawn at 0.03 times")
+}
