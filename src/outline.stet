@@ -19,7 +19,10 @@ pub data Vertex { x: Millimetres, y: Millimetres }
 // A position in metres.
 pub data Point { x: F64, y: F64 }
 
-pub fn Point.distance_to(self, other: Point) -> F64 { (other.x - @x).hypot(other.y - @y) }
+pub fn Point.distance_to(self, other: Point) -> F64 {
+  (run, rise) = (other.x - @x, other.y - @y)
+  (run * run + rise * rise).sqrt()
+}
 
 // Returns the point that is `share` of the way to the other.
 pub fn Point.toward(self, other: Point, share: F64) -> Point {
@@ -27,7 +30,10 @@ pub fn Point.toward(self, other: Point, share: F64) -> Point {
 }
 
 // A line that runs from left to right. Two vertices with the same x make a vertical step.
-pub type Outline { pub readonly vertices: List<Vertex> }
+pub type Outline {
+  pub readonly vertices: List<Vertex>,
+  points: List<Point>,  // the same in metres, since the search reads them millions of times
+}
   claim @vertices.size >= 2
 
 pub type Flaw = has_no_width | runs_backward
@@ -38,20 +44,19 @@ pub fn Outline.new(take vertices: List<Vertex>) -> Outline {
   }
 
   if vertices.size < 2 or vertices[0].x == vertices[vertices.size - 1].x { fail Flaw.has_no_width }
-  Outline { vertices }
+  points = vertices.map(vertex => Point { x: metres(vertex.x), y: metres(vertex.y) })
+  Outline { vertices, points }
 }
 
 pub fn Outline.left(self) -> Millimetres { @vertices[0].x }
 pub fn Outline.right(self) -> Millimetres { @vertices[@vertices.size - 1].x }
 
-pub fn Outline.point(self, index: Int) -> Point {
-  Point { x: metres(@vertices[index].x), y: metres(@vertices[index].y) }
-}
+pub fn Outline.point(self, index: Int) -> Point { @points[index] }
 
 // Returns the index of the vertex that starts the segment over x. At a vertical step that's the
 // segment after the step, and beyond either end it's the nearest one.
 pub fn Outline.segment_at(self, x: F64) -> Int {
-  @vertices[1..@vertices.size - 1].partition_point(vertex => metres(vertex.x) <= x)
+  @points[1..@points.size - 1].partition_point(point => point.x <= x)
 }
 
 // Beyond its ends, the line is taken to be level.
