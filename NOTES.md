@@ -16,3 +16,21 @@
 4. The factor is Bishop's for the slices in the table, and those slices are the soil above the circle.
 5. If the weakest circle lies at the search's edge, I'm warned.
 6. A line of my file that can't be understood is refused, and never skipped or guessed at.
+
+## Other rules
+- Coordinates are rounded to the millimetre, and lie within 1,000,000 m of 0.
+- Unit weights run from 0.01 to 1000, friction from 0 to 89, cohesion and loads from 0 to 1,000,000,
+  and `min-depth` from 0.01 to 1000. A saturated weight can't be less than the plain one.
+- Bases that cross are refused even where they cross above the ground, or beyond its ends.
+- Loads may overlap, and then add up. A load, and a range for an end, has to lie on the ground.
+- Pore pressure is 9.81 kPa for each metre straight down from the water table. It can cancel a
+  slice's friction, but never makes it negative. There's no suction, tension crack or earthquake.
+- A circle is invalid if it leaves the ground between its ends, cuts the last base, is thinner than
+  `min-depth` or narrower than 1 cm, or is balanced to within 0.1% so that nothing drives it.
+- A mass that no positive factor can balance is solved, with the factor 0.
+- The printed factor is rounded down. Of two circles with the same factor, the first tried is kept.
+- The search's edges are the ends of the ground, the limits of `left-end` and `right-end`, the last
+  base, `min-depth`, and the flattest and deepest arcs. Within 1 cm counts as at the edge.
+- There's also a warning if any circle was unconverged. Warnings are part of the report.
+- A circle that refining comes back to is tried, and counted, again.
+- If no circle is solved, the counts are still printed.
