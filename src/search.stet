@@ -3,8 +3,8 @@ import ./arc { Bend, bend_reaching, deepest, flattest }
 import ./bishop { Factor }
 import ./section { Section }
 import ./stations { Reach }
-import ./tally { Tally }
-import ./trial { Trial, ends }
+import ./tally { Tally, analysed }
+import ./trial { Trial, analyse, ends }
 
 const bend_steps = 8
 const candidates_to_refine = 16
@@ -29,8 +29,12 @@ fn critical_bends(section: Section, left: F64, right: F64) -> List<Bend> {
 }
 
 fn weakest_of(edit tally: Tally, section: Section, trials: [Trial]) -> Candidate? {
+  claim identical(tally.history, old tally.history + analysed())
+
   var weakest: Candidate? = none
   for trial in trials {
+    invariant identical(tally.history, old tally.history + analysed())
+
     factor = tally.try_circle(section, trial) else continue
     if weakest is not some(known) or factor < known.factor { weakest = Candidate { trial, factor } }
   }
@@ -38,18 +42,37 @@ fn weakest_of(edit tally: Tally, section: Section, trials: [Trial]) -> Candidate
   weakest
 }
 
+// The circles that the grid tries between two stations.
+fn first_trials(section: Section, left: F64, right: F64) -> List<Trial> {
+  if left >= right { return [] }
+  var bends = critical_bends(section, left, right)
+  for i in 1..=bend_steps { bends.push(F64(i) / F64(bend_steps)) }
+  bends.map(bend => Trial { left, right, bend })
+}
+
 // Has a row for each left station and a column for each right one, with their weakest circle.
 type Grid = List<List<Candidate?>>
 
 fn scan(edit tally: Tally, section: Section) -> Grid {
+  claim identical(tally.history, old tally.history + analysed())
+
   lefts = stations.within(section, Reach(section.ground, section.settings.left_end))
   rights = stations.within(section, Reach(section.ground, section.settings.right_end))
-  lefts.map(left => rights.map(right => {
-    if left >= right { return none }
-    var bends = critical_bends(section, left, right)
-    for i in 1..=bend_steps { bends.push(F64(i) / F64(bend_steps)) }
-    weakest_of(edit tally, section, bends.map(bend => Trial { left, right, bend }))
-  }))
+  var grid: Grid = []
+  for left in lefts {
+    invariant identical(tally.history, old tally.history + analysed())
+
+    var row = List<Candidate?>()
+    for right in rights {
+      invariant identical(tally.history, old tally.history + analysed())
+
+      row.push(weakest_of(edit tally, section, first_trials(section, left, right)))
+    }
+
+    grid.push(row)
+  }
+
+  grid
 }
 
 fn is_local_minimum(grid: Grid, row: Int, column: Int, factor: Factor) -> Bool {
@@ -120,8 +143,12 @@ fn neighbours(section: Section, trial: Trial, step: F64) -> List<Trial> {
 
 // A pattern search. It moves to the weakest neighbour, or looks closer if none is weaker.
 fn refine(edit tally: Tally, section: Section, start: Candidate) {
+  claim identical(tally.history, old tally.history + analysed())
+
   var current = start, step = first_step
   for _ in 0..max_rounds {
+    invariant identical(tally.history, old tally.history + analysed())
+
     near = weakest_of(edit tally, section, neighbours(section, current.trial, step))
     if near is some(weaker) and weaker.factor < current.factor * (1.0 - 1e-7) {
       current = weaker
@@ -134,8 +161,33 @@ fn refine(edit tally: Tally, section: Section, start: Candidate) {
 }
 
 pub fn search(section: Section) -> Tally {
+  // Every circle is analysed on this section, and each is counted by how it ended.
+  claim before analyse(given, _) { identical(given, section) }
+  claim identical(result.history, analysed())
+  claim result.tried == analyse.calls.size
+  claim result.solved == analysed().count(outcome => outcome is :solved(_))
+  claim result.invalid == analysed().count(outcome => outcome is :invalid(_))
+  claim result.unconverged == analysed().count(outcome => outcome is :unconverged)
+
+  // No circle that was solved, on the grid or in refining, is weaker than the one that's returned,
+  // which is one of them.
+  claim every outcome in analysed() {
+    if outcome is :solved(slip) {
+      result.weakest is some(weakest) and weakest.factor <= slip.factor
+    }
+  }
+
+  claim if result.weakest is some(weakest) {
+    any outcome in analysed() { outcome is :solved(slip) and identical(slip, weakest) }
+  }
+
   var tally = Tally.new()
   grid = scan(edit tally, section)
-  for candidate in worst_candidates(grid) { refine(edit tally, section, candidate) }
+  for candidate in worst_candidates(grid) {
+    invariant identical(tally.history, analysed())
+
+    refine(edit tally, section, candidate)
+  }
+
   tally
 }

@@ -30,10 +30,15 @@ pub type Tally {
 
 pub fn Tally.new() -> Tally { Tally {} }
 
+// The outcome of each circle that the function at hand has analysed so far, in order. `analyse`
+// can't fail, so each call has a result.
+pub spec fn analysed() -> [Outcome] { analyse.calls.map(call => call.result else :unconverged) }
+
 // Returns the circle's factor if it was solved. package.stet lets only this module call `analyse`,
 // so no circle goes uncounted.
 pub fn Tally.try_circle(edit self, section: Section, trial: Trial) -> Factor? {
   claim identical(@history, old @history + [analyse(section, trial)])
+  claim identical(@history, old @history + analysed())
 
   @record(analyse(section, trial))
 }

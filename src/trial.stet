@@ -51,6 +51,14 @@ fn leaves_ground(section: Section, trial: Trial, arc: Arc) -> Bool {
 }
 
 pub fn analyse(section: Section, trial: Trial) -> Outcome {
+  // A solved circle is the one that was asked for, and its factor is the solver's for its slices.
+  claim if result is :solved(slip) {
+    identical(slip.trial, trial)
+      and ends(section, trial.left, trial.right) is some((from, to))
+      and identical(slip.arc, Arc(from, to, trial.bend))
+      and bishop.solve(slip.slices, section.settings.iterations) == slip.factor
+  }
+
   (left, right) = ends(section, trial.left, trial.right) else return :invalid(:too_thin)
   arc = Arc(left, right, trial.bend)
   if arc.radius > largest_radius { return :invalid(:too_thin) }
