@@ -29,6 +29,13 @@ test "crossing boundaries are refused, and nothing is printed" with scenarios {
   })
 }
 
+test "a file with a part missing is refused, with no line to point to" with scenarios {
+  with_tool(() => {
+    expect run_command("-", input: soil)
+      == CommandResult { exit_code: 1, stderr: "slope: there's no ground\n" }
+  })
+}
+
 test "when no circle is solved there are counts, but no factor" with scenarios {
   with_tool(() => {
     result = run_command("-", input: "ground 0,0 60,0\n" + soil)

@@ -21,7 +21,14 @@ fn factor_text(factor: Factor) -> Text { fixed((factor * 1000.0).floor() / 1000.
 
 fn point_text(point: Point) -> Text { "({fixed(point.x, 3)}, {fixed(point.y, 3)})" }
 
+spec fn counts_line(tally: Tally) -> [u8] {
+  "Circles tried: {tally.tried} = {tally.solved} solved + {tally.invalid} invalid".bytes
+    + " + {tally.unconverged} unconverged\n"
+}
+
 pub fn counts(tally: Tally) -> Text {
+  claim result.starts_with(counts_line(tally))
+
   var text = "Circles tried: {tally.tried} = {tally.solved} solved + {tally.invalid} invalid"
     + " + {tally.unconverged} unconverged\n"
   reasons = Invalid.all.filter_map(reason => {
@@ -33,6 +40,16 @@ pub fn counts(tally: Tally) -> Text {
 }
 
 fn summary(slip: Slip) -> Text {
+  // Each number is printed beside its own label. How `fixed` rounds is only tested.
+  spec arc = slip.arc
+  claim result
+    == "Lowest factor of safety: {factor_text(slip.factor)}"
+      + (if slip.factor < 1.0 { " (below 1: the slope fails)\n" } else { "\n" })
+      + "Circle: centre ({fixed(arc.centre.x, 3)}, {fixed(arc.centre.y, 3)}),"
+      + " radius {fixed(arc.radius, 3)} m\n"
+      + "Slip: from ({fixed(arc.left.x, 3)}, {fixed(arc.left.y, 3)})"
+      + " to ({fixed(arc.right.x, 3)}, {fixed(arc.right.y, 3)}), sliding {slip.direction.name}\n"
+
   verdict = if slip.factor < 1.0 { " (below 1: the slope fails)" } else { "" }
   """
     Lowest factor of safety: {factor_text(slip.factor)}{verdict}
@@ -110,6 +127,16 @@ fn slice_table(section: Section, slip: Slip) -> Text {
 
 // Returns none if no circle was solved.
 pub fn write(section: Section, tally: Tally) -> Text? {
+  claim (result is none) == (tally.weakest is none)
+
+  // The report begins with the weakest circle and the counts, and ends with that circle's slices
+  // and drawing.
+  claim if tally.weakest is some(slip) {
+    result is some(text)
+      and text.starts_with(summary(slip) + counts_line(tally))
+      and text.ends_with("\n{slice_table(section, slip)}\n{drawing.draw(section, slip.arc)}")
+  }
+
   slip = try tally.weakest
   var text = summary(slip) + counts(tally)
   for warning in warnings(section, tally, slip) { text.add("Warning: {warning}\n") }

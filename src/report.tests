@@ -15,6 +15,19 @@ const clay = "layer clay weight 20 cohesion 10 friction 25\nbase 0,-9 60,-9\n"
 expect factor_text(0.9996) == "0.999"
 expect fixed(-0.001, 2) == "0.00"
 
+test "the printed factor is never above the real one, nor a thousandth below" (millionths: u32) {
+  thousandths = millionths / 1000
+
+  // Half a millionth keeps the factor off a whole thousandth, which a float can't hold exactly.
+  expect factor_text((F64(millionths) + 0.5) / 1e6)
+    == "{thousandths / 1000}.{Int(thousandths % 1000).zero_pad(3)}"
+}
+
+test "a length is printed to the nearest millimetre" (millimetres: i32) {
+  length = (F64(millimetres) + each(-0.4, 0.4)) / 1000.0
+  expect number(fixed(length, 3)) == F64(millimetres) / 1000.0
+}
+
 test "the printed factor follows by hand from the printed slices" {
   lines = report_on(layered).lines()
   factor = number(lines[0].words().list()[4])

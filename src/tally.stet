@@ -19,6 +19,10 @@ pub type Tally {
   claim @invalid == @history.count(outcome => outcome is :invalid(_))
   claim @unconverged == @history.count(outcome => outcome is :unconverged)
   claim @invalid == @invalid_by_reason.values().sum()
+  claim every reason: Invalid {
+    (@invalid_by_reason.get(reason) else 0)
+      == @history.count(outcome => outcome is :invalid(found) and found == reason)
+  }
 
   // No circle that was solved has a lower factor than the weakest, which is one of them.
   claim every outcome in @history {

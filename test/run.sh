@@ -21,6 +21,12 @@ expect_text() {
 expect_exit 0 "$PROGRAM" "$(dirname "$0")/../examples/road-cut.txt"
 expect_text out 'Lowest factor of safety: 1.'
 
+# A report that couldn't be written mustn't pass for a finished one.
+if [ -c /dev/full ]; then
+  expect_exit 3 sh -c '"$PROGRAM" "$1" > /dev/full' sh "$(dirname "$0")/../examples/road-cut.txt"
+  expect_text err 'the output is incomplete'
+fi
+
 echo 'grund 0,0 1,1' > in
 expect_exit 1 "$PROGRAM" in
 expect_text err "line 1: unknown keyword 'grund'"
