@@ -58,6 +58,30 @@ pub fn Arc.depth_below(self, line: Outline) -> F64 {
   depth
 }
 
+fn Arc.distance_to(self, point: Point) -> F64 {
+  angle = (point.x - @centre.x).atan2(@centre.y - point.y)
+  if @angle_at(@left.x) <= angle <= @angle_at(@right.x) {
+    (@centre.distance_to(point) - @radius).abs()
+  } else {
+    min(@left.distance_to(point), @right.distance_to(point))
+  }
+}
+
+// The shortest distance, in any direction, to a line that the arc doesn't go through. Unlike
+// `depth_below`, this sees a wall that stands beside one of the arc's ends.
+pub fn Arc.gap_to(self, line: Outline) -> F64 {
+  var gap = F64.infinity()
+  for i in 1..line.vertices.size {
+    (from, to) = (line.point(i - 1), line.point(i))
+    gap = min(gap, min(@distance_to(from), @distance_to(to)))
+    for point in [@left, @right, @centre] {
+      gap = min(gap, @distance_to(point.nearest_between(from, to)))
+    }
+  }
+
+  gap
+}
+
 // Returns the x of each place where the arc goes through the line, leaving out a mere graze.
 pub fn Arc.crossings(self, line: Outline) -> List<F64> {
   var found = List<F64>()

@@ -51,3 +51,44 @@ test "an arc meets both ends, and its depth matches one found by sampling" (
 
   expect sampled - slack <= arc.depth_below(ground) <= sampled + 0.01
 }
+
+test "the gap to a line is the shortest distance, whichever way that is" {
+  arc = Arc(west, east, deepest)
+  expect arc.gap_to(level(-7.0)).is_near(2.0, 1e-9)
+  expect arc.gap_to(line([(-9.0, 9.0), (-5.5, 9.0), (-5.5, -9.0), (9.0, -9.0)])).is_near(0.5, 1e-9)
+  expect arc.gap_to(line([(-9.0, -8.0), (6.0, -8.0), (6.0, -8.0), (6.0, -20.0), (9.0, -20.0)]))
+    .is_near(3.0, 1e-9)
+}
+
+type Metres = Int where -12 <= it <= 12
+
+test "the gap to a line matches one found by sampling" (
+  rise: Metres,
+  percent: Percent,
+  corners: [(Metres, Metres); 3],
+) {
+  arc = Arc(west, Point { x: 5.0, y: F64(rise) }, F64(percent) / 100.0)
+  xs = corners.map(((x, _)) => F64(x)).sorted_by(x => x)
+  points = List.filled_by(3, i => (xs[i], F64(corners[i].1))) + [(20.0, -20.0)]
+  base = line(points)
+  if not arc.crossings(base).is_empty() { return }
+
+  // The nearest sample is at most a few centimetres from the nearest point.
+  (first, last) = (arc.angle_at(-5.0), arc.angle_at(5.0))
+  var sampled = F64.infinity()
+  for step in 0..=500 {
+    angle = first + (last - first) * F64(step) / 500.0
+    (x, y) = (arc.centre.x + arc.radius * angle.sin(), arc.centre.y - arc.radius * angle.cos())
+    for i in 1..points.size {
+      ((ax, ay), (bx, by)) = (points[i - 1], points[i])
+      sampled = min(sampled, min((x - ax).hypot(y - ay), (x - bx).hypot(y - by)))
+      if (x - ax) * (bx - ax) + (y - ay) * (by - ay) > 0.0
+          and (x - bx) * (ax - bx) + (y - by) * (ay - by) > 0.0 {
+        area = (bx - ax) * (y - ay) - (by - ay) * (x - ax)
+        sampled = min(sampled, area.abs() / (bx - ax).hypot(by - ay))
+      }
+    }
+  }
+
+  expect sampled - 0.03 <= arc.gap_to(base) <= sampled + slack
+}

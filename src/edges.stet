@@ -32,6 +32,7 @@ fn Edge.is_reached(self, section: Section, slip: Slip) -> Bool {
     :left_end_range => is_at_limit(section, settings.left_end, trial.left)
     :right_end_range => is_at_limit(section, settings.right_end, trial.right)
     :firm_base => slip.arc.depth_below(section.firm_base()) >= -length_margin
+      or slip.arc.gap_to(section.firm_base()) <= length_margin
     :min_depth => slip.arc.depth_below(section.ground.outline) <= settings.min_depth + length_margin
     :flattest_arc => trial.bend <= flattest + bend_margin
     :deepest_arc => trial.bend >= deepest - bend_margin

@@ -44,3 +44,8 @@ test "the flattest and the deepest arcs are edges" {
   expect edges_of(slope + clay + "left-end from 22 to 22\nright-end from 30 to 30")
     .has(:deepest_arc)
 }
+
+test "a wall of rock beside either end is the firm base too" {
+  base = each("base 0,20 21,20 21,-20 60,-20", "base 0,-20 37,-20 37,20 60,20")
+  expect edges_of(slope + "layer clay weight 20 cohesion 10 friction 25\n" + base) == [:firm_base]
+}

@@ -29,6 +29,14 @@ pub fn Point.toward(self, other: Point, share: F64) -> Point {
   Point { x: @x + share * (other.x - @x), y: @y + share * (other.y - @y) }
 }
 
+// Returns the point that is nearest to this one, on the segment between two others.
+pub fn Point.nearest_between(self, from: Point, to: Point) -> Point {
+  (run, rise) = (to.x - from.x, to.y - from.y)
+  if run == 0.0 and rise == 0.0 { return from }
+  share = ((@x - from.x) * run + (@y - from.y) * rise) / (run * run + rise * rise)
+  from.toward(to, share.clamp(0.0, 1.0))
+}
+
 // A line that runs from left to right. Two vertices with the same x make a vertical step.
 pub type Outline {
   pub readonly vertices: List<Vertex>,
