@@ -26,12 +26,14 @@
 - Pore pressure is 9.81 kPa for each metre straight down from the water table. It can cancel a
   slice's friction, but never makes it negative. There's no suction, tension crack or earthquake.
 - A circle is invalid if it leaves the ground between its ends, cuts the last base, is thinner than
-  `min-depth` or narrower than 1 cm, or is balanced to within 0.1% so that nothing drives it.
+  `min-depth` or narrower than 1 cm, or is balanced to within 0.1% so that nothing drives it. One
+  whose radius is over 1,000,000 km is counted as too thin.
 - A mass that no positive factor can balance is solved, with the factor 0.
 - The printed factor is rounded down. Of two circles with the same factor, the first tried is kept.
 - The search's edges are the ends of the ground, the limits of `left-end` and `right-end`, the last
-  base, `min-depth`, and the flattest and deepest arcs. Within 1 cm counts as at the edge. The
-  last base counts whether it's below the circle or beside it, as a wall of rock is.
+  base, `min-depth`, the 1 cm limit on width, and the flattest and deepest arcs. Within 1 cm counts
+  as at the edge. The last base counts whether it's below the circle or beside it, as a wall of rock
+  is. A radius of half the largest counts as the flattest arc.
 - There's also a warning if any circle was unconverged. Warnings are part of the report.
 - A circle that refining comes back to is tried, and counted, again.
 - If no circle is solved, the counts are still printed.

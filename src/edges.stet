@@ -2,7 +2,7 @@
 import ./arc { deepest, flattest }
 import ./section { Section, Span }
 import ./stations { Reach }
-import ./trial { Slip }
+import ./trial { Slip, largest_radius, narrowest }
 
 pub table Edge    | description: Str {
   ground_left     | "it reaches the left end of the ground. Describe more ground there."
@@ -11,6 +11,7 @@ pub table Edge    | description: Str {
   right_end_range | "its right end is at a limit of right-end. Widen that range."
   firm_base       | "it touches the last layer's base. If that isn't rock, describe what's below."
   min_depth       | "it's as thin as min-depth allows. A thinner slip may be weaker."
+  narrowest_arc   | "it's as narrow as a circle may be. A thinner sliver may be weaker."
   flattest_arc    | "it's the flattest arc that's tried. A plane slide may be weaker."
   deepest_arc     | "it's vertical at its upper end. An overhanging circle may be weaker."
 }
@@ -34,7 +35,8 @@ fn Edge.is_reached(self, section: Section, slip: Slip) -> Bool {
     :firm_base => slip.arc.depth_below(section.firm_base()) >= -length_margin
       or slip.arc.gap_to(section.firm_base()) <= length_margin
     :min_depth => slip.arc.depth_below(section.ground.outline) <= settings.min_depth + length_margin
-    :flattest_arc => trial.bend <= flattest + bend_margin
+    :narrowest_arc => slip.arc.right.x - slip.arc.left.x <= narrowest + length_margin
+    :flattest_arc => trial.bend <= flattest + bend_margin or slip.arc.radius >= largest_radius / 2.0
     :deepest_arc => trial.bend >= deepest - bend_margin
   }
 }

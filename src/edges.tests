@@ -1,5 +1,7 @@
 import ./samples { section_of }
 import ./search { search }
+import ./tally { Tally }
+import ./trial { Trial }
 
 const soil = "layer clay weight 20 cohesion 10 friction 25\nbase -50,-20 90,-20\n"
 const slope = "ground 0,10 20,10 40,0 60,0\n"
@@ -48,4 +50,97 @@ test "the flattest and the deepest arcs are edges" {
 test "a wall of rock beside either end is the firm base too" {
   base = each("base 0,20 21,20 21,-20 60,-20", "base 0,-20 37,-20 37,20 60,20")
   expect edges_of(slope + "layer clay weight 20 cohesion 10 friction 25\n" + base) == [:firm_base]
+}
+
+fn sand_cliff(height: Int) -> Text {
+  """
+    ground 0,{height} 20,{height} 20,0 40,0
+    layer sand weight 20 cohesion 0 friction 35
+    base 0,-9 40,-9
+
+    """
+}
+
+test "a sliver off a cliff of sand is as narrow as a circle may be" {
+  expect edges_of(sand_cliff(each(1, 10, 300))).has(:narrowest_arc)
+}
+
+test "a circle at the largest radius is the flattest, whatever its bend" {
+  section = section_of(sand_cliff(9000))
+  (left, is_near_limit) = each((19.9, true), (19.0, false))
+  var tally = Tally.new()
+  _ = tally.try_circle(section, Trial { left, right: 9020.0, bend: 0.5 })
+  slip = tally.weakest else panic("the circle is solved")
+  expect reached(section, slip) == if is_near_limit { [Edge.flattest_arc] } else { [] }
+}
+
+// The ways in which a file can keep the search from the weakest circle.
+type Fence =
+  | ground_start
+  | ground_end
+  | left_end
+  | right_end
+  | floor
+  | left_wall
+  | right_wall
+  | depth
+
+// Enlarging a slope and its cohesion together leaves its factor as it was.
+table Scale | times: F64 {
+  ditch     | 0.2
+  cutting   | 1.0
+  pit       | 60.0
+}
+
+type Percent = Int where 1 <= it <= 99
+
+// A slope whose weakest circle runs from about x = 18 to the toe, and goes just below the toe's
+// level. The fence is `percent` of the way across a range that has that circle's side in it.
+fn fenced_slope(fence: Fence?, percent: Percent, scale: Scale) -> Text {
+  share = F64(percent) / 100.0
+  (left, right) = (12.0 + 12.0 * share, 34.0 + 12.0 * share)
+  var ground: List<(F64, F64)> = [(0.0, 10.0), (20.0, 10.0), (40.0, 0.0), (60.0, 0.0)]
+  var base: List<(F64, F64)> = [(0.0, -20.0), (60.0, -20.0)], setting = ""
+  match fence {
+    none => {}
+    some(:ground_start) => ground[0].0 = min(left, 20.0)
+    some(:ground_end) => ground[3].0 = max(right, 40.0)
+    some(:left_end) => setting = "left-end from 0 to {left * scale.times}"
+    some(:right_end) => setting = "right-end from {right * scale.times} to {60.0 * scale.times}"
+    some(:floor) => base = [(0.0, 4.0 * share - 2.0), (60.0, 4.0 * share - 2.0)]
+    some(:left_wall) => base = [(0.0, 20.0), (left, 20.0), (left, -20.0), (60.0, -20.0)]
+    some(:right_wall) => base = [(0.0, -20.0), (right, -20.0), (right, 20.0), (60.0, 20.0)]
+    some(:depth) => setting = "min-depth {(2.0 + 6.0 * share) * scale.times}"
+  }
+
+  lines = [ground, base].map(points => {
+    points.map(((x, y)) => "{x * scale.times},{y * scale.times}").join(" ")
+  })
+
+  """
+    ground {lines[0]}
+    layer clay weight 20 cohesion {10.0 * scale.times} friction 25
+    base {lines[1]}
+    {setting}
+    slices 10
+    grid 3
+    """
+}
+
+fn weakest_on(text: Str) -> (F64, List<Edge>) {
+  section = section_of(text)
+  slip = search(section).weakest else panic("a circle is solved")
+  (slip.factor, reached(section, slip))
+}
+
+// This doesn't look at how edges are found. It takes the fence away and searches again.
+test "if a limit hides a weaker circle, there's a warning" (
+  fence: Fence,
+  percent: Percent,
+  scale: Scale,
+) {
+  set_time_limit(120s)
+  (free, _) = weakest_on(fenced_slope(none, percent, scale))
+  (factor, edges) = weakest_on(fenced_slope(fence, percent, scale))
+  expect factor <= free * 1.002 or not edges.is_empty()
 }

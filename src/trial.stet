@@ -25,10 +25,10 @@ pub data Slip { trial: Trial, arc: Arc, direction: Direction, slices: List<Slice
 pub type Outcome = solved(Slip) | invalid(Invalid) | unconverged
 
 // A circle's ends have to be this many metres apart in x.
-const narrowest = 0.01
+pub const narrowest = 0.01
 
 // Only a near-vertical sliver has a larger radius, and rounding would put its slices out of order.
-const largest_radius = 1e9
+pub const largest_radius = 1e9
 
 // The share of the slices' pushes that's left over when they cancel, because slices are finite.
 const balance_tolerance = 1e-3
