@@ -1,8 +1,8 @@
 // Tells when a circle is at the edge of the search, where a weaker one may lie just outside.
-import ./arc { deepest, flattest }
+import ./arc { Arc, deepest, flattest }
 import ./section { Section, Span }
 import ./stations { Reach }
-import ./trial { Slip, largest_radius, narrowest }
+import ./trial { Slip, Trial, analyse, breaks_a_limit, largest_radius, narrowest }
 
 pub table Edge    | description: Str {
   ground_left     | "it reaches the left end of the ground. Describe more ground there."
@@ -41,6 +41,73 @@ fn Edge.is_reached(self, section: Section, slip: Slip) -> Bool {
   }
 }
 
+spec fn is_near_a_limit(section: Section, span: Span?, distance: F64) -> Bool {
+  span is not none
+    and (distance <= Reach(section.ground, span).low + 0.01
+      or distance >= Reach(section.ground, span).high - 0.01)
+}
+
+// The edges as NOTES.md gives them. The numbers are written out, so that a changed limit shows.
+pub spec fn is_at(edge: Edge, section: Section, slip: Slip) -> Bool {
+  (trial, arc, settings) = (slip.trial, slip.arc, section.settings)
+  match edge {
+    :ground_left => trial.left <= 0.01
+    :ground_right => trial.right >= section.ground.length() - 0.01
+    :left_end_range => is_near_a_limit(section, settings.left_end, trial.left)
+    :right_end_range => is_near_a_limit(section, settings.right_end, trial.right)
+    :firm_base =>
+      arc.depth_below(section.firm_base()) >= -0.01 or arc.gap_to(section.firm_base()) <= 0.01
+    :min_depth => arc.depth_below(section.ground.outline) <= settings.min_depth + 0.01
+    :narrowest_arc => arc.right.x - arc.left.x <= 0.02
+    :flattest_arc => trial.bend <= 0.011 or arc.radius >= 5e8
+    :deepest_arc => trial.bend >= 0.999
+  }
+}
+
 pub fn reached(section: Section, slip: Slip) -> List<Edge> {
+  claim every edge: Edge { result.has(edge) == is_at(edge, section, slip) }
+
   Edge.all.filter(edge => edge.is_reached(section, slip))
+}
+
+// Lengths in a section are far below this bound, which keeps their rounding small.
+spec fn is_close(a: F64, b: F64) -> Bool {
+  a.abs() <= 1e9 and b.abs() <= 1e9 and (a - b).abs() <= 0.009
+}
+
+// No limit held back a circle that gets no warning. Take another whose width, depth and height
+// above the firm base are within 9 mm of its own, and whose radius is at most twice its own. That
+// one isn't thrown out by any limit. So a limit that's added to `analyse`, and not to `Edge`,
+// breaks this.
+pub proof fn no_edge_leaves_room(section: Section, slip: Slip, near: Trial) {
+  spec arc = slip.arc
+  spec from = section.ground.point_at(near.left)
+  spec to = section.ground.point_at(near.right)
+  spec surface = section.ground.outline
+
+  require every edge: Edge { not is_at(edge, section, slip) }
+  require 0.01 <= section.settings.min_depth <= 1000.0
+  require from.x < to.x, is_close(to.x - from.x, arc.right.x - arc.left.x)
+  require 0.0 <= arc.radius, Arc(from, to, near.bend).radius <= 2.0 * arc.radius
+  require is_close(Arc(from, to, near.bend).depth_below(surface), arc.depth_below(surface))
+  require is_close(
+    Arc(from, to, near.bend).depth_below(section.firm_base()),
+    arc.depth_below(section.firm_base()),
+  )
+
+  claim if analyse(section, near) is :invalid(reason) { reason is :leaves_ground | :balanced }
+
+  prove not is_at(:narrowest_arc, section, slip), not is_at(:flattest_arc, section, slip)
+  prove not is_at(:min_depth, section, slip), not is_at(:firm_base, section, slip)
+  spec other = Arc(from, to, near.bend)
+  margin_covers(to.x - from.x, arc.right.x - arc.left.x, 0.01)
+  margin_covers(other.depth_below(surface), arc.depth_below(surface), section.settings.min_depth)
+  margin_covers(other.depth_below(section.firm_base()), arc.depth_below(section.firm_base()), 0.0)
+  prove not breaks_a_limit(section, near)
+}
+
+proof fn margin_covers(near: F64, own: F64, limit: F64) {
+  require is_close(near, own), 0.0 <= limit <= 1000.0
+  claim own <= limit + 0.01 or (near >= limit and near >= limit - 1e-6)
+  claim own >= -0.01 or near <= 1e-6
 }

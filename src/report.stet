@@ -2,7 +2,7 @@
 import unicode { Align }
 import ./bishop { Factor, Slice }
 import ./drawing
-import ./edges
+import ./edges { Edge }
 import ./outline { Outline, Point }
 import ./section { Section }
 import ./tally { Tally }
@@ -74,6 +74,12 @@ fn has_unreliable_toe(slip: Slip) -> Bool {
 }
 
 fn warnings(section: Section, tally: Tally, slip: Slip) -> List<Text> {
+  // There's a warning for each edge that the circle is at, and for no other.
+  claim every edge: Edge {
+    result.has("the circle is at the search's edge:\n  {edge.description}")
+      == edges.is_at(edge, section, slip)
+  }
+
   var found = edges.reached(section, slip)
     .map(edge => "the circle is at the search's edge:\n  {edge.description}")
   if tally.unconverged > 0 {
@@ -91,6 +97,14 @@ fn warnings(section: Section, tally: Tally, slip: Slip) -> List<Text> {
   }
 
   found
+}
+
+fn warning_lines(found: [Text]) -> Text {
+  claim result == found.flat_map(warning => "Warning: {warning}\n".bytes)
+
+  var text = ""
+  for warning in found { text.add("Warning: {warning}\n") }
+  text
 }
 
 fn slice_row(section: Section, number: Int, slice: Slice, factor: Factor) -> List<Text> {
@@ -129,16 +143,18 @@ fn slice_table(section: Section, slip: Slip) -> Text {
 pub fn write(section: Section, tally: Tally) -> Text? {
   claim (result is none) == (tally.weakest is none)
 
-  // The report begins with the weakest circle and the counts, and ends with that circle's slices
-  // and drawing.
+  // It has the weakest circle, the counts and every warning, and then that circle's slices and
+  // drawing.
   claim if tally.weakest is some(slip) {
     result is some(text)
-      and text.starts_with(summary(slip) + counts_line(tally))
-      and text.ends_with("\n{slice_table(section, slip)}\n{drawing.draw(section, slip.arc)}")
+      and text
+        == summary(slip)
+          + counts(tally)
+          + warning_lines(warnings(section, tally, slip))
+          + "\n{slice_table(section, slip)}\n{drawing.draw(section, slip.arc)}"
   }
 
   slip = try tally.weakest
-  var text = summary(slip) + counts(tally)
-  for warning in warnings(section, tally, slip) { text.add("Warning: {warning}\n") }
+  text = summary(slip) + counts(tally) + warning_lines(warnings(section, tally, slip))
   "{text}\n{slice_table(section, slip)}\n{drawing.draw(section, slip.arc)}"
 }

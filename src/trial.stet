@@ -50,7 +50,24 @@ fn leaves_ground(section: Section, trial: Trial, arc: Arc) -> Bool {
   false
 }
 
+// Whether a circle is too narrow, too flat or too thin for the search, or cuts the firm base.
+pub spec fn breaks_a_limit(section: Section, trial: Trial) -> Bool {
+  (from, to) = (section.ground.point_at(trial.left), section.ground.point_at(trial.right))
+  if to.x - from.x < 0.01 or not (from.x < to.x) { return true }
+  arc = Arc(from, to, trial.bend)
+  arc.radius > 1e9
+    or arc.depth_below(section.ground.outline) < section.settings.min_depth - 1e-6
+    or arc.depth_below(section.firm_base()) > 1e-6
+}
+
 pub fn analyse(section: Section, trial: Trial) -> Outcome {
+  // A circle that breaks a limit is invalid. One that doesn't can only be invalid if it leaves the
+  // ground or nothing drives it.
+  claim if breaks_a_limit(section, trial) { result is :invalid(_) }
+  claim if result is :invalid(reason) {
+    reason is :leaves_ground | :balanced or breaks_a_limit(section, trial)
+  }
+
   // A solved circle is the one that was asked for, and its factor is the solver's for its slices.
   claim if result is :solved(slip) {
     identical(slip.trial, trial)
