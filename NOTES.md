@@ -22,6 +22,8 @@
 - Unit weights run from 0.01 to 1000, friction from 0 to 89, cohesion and loads from 0 to 1,000,000,
   and `min-depth` from 0.01 to 1000. A saturated weight can't be less than the plain one.
 - Bases that cross are refused even where they cross above the ground, or beyond its ends.
+- A vertical step that goes through another base crosses it, even if it comes straight back. A base
+  that ends against a step only touches it.
 - Loads may overlap, and then add up. A load, and a range for an end, has to lie on the ground.
 - Pore pressure is 9.81 kPa for each metre straight down from the water table. It can cancel a
   slice's friction, but never makes it negative. There's no suction, tension crack or earthquake.

@@ -43,10 +43,19 @@ pub type Outline {
   points: List<Point>,  // the same in metres, since the search reads them millions of times
 }
   claim @vertices.size >= 2
+  claim every i in 1..@vertices.size { @vertices[i - 1].x <= @vertices[i].x }
+
+  // The search sees the same line that was checked for crossings.
+  claim identical(@points, @vertices.map(vertex => Point {
+    x: metres(vertex.x),
+    y: metres(vertex.y),
+  }))
 
 pub type Flaw = has_no_width | runs_backward
 
 pub fn Outline.new(take vertices: List<Vertex>) -> Outline {
+  claim if succeeds { result.vertices == vertices }
+
   for i in 1..vertices.size {
     if vertices[i].x < vertices[i - 1].x { fail Flaw.runs_backward }
   }
@@ -108,16 +117,42 @@ spec fn never_higher(a: Segment, b: Segment) -> Bool {
   left >= right or every x in left..=right { not is_higher(a, b, x) }
 }
 
-// At no millimetre across the section is `lower` above `upper`.
+// A vertical step may double back, or end its line. Then no other segment shows how far it goes.
+type Side = above | below
+
+// Whether a vertex is clear of all that a segment has at its x, on the given side.
+spec fn is_clear(vertex: Vertex, side: Side, from: Vertex, to: Vertex) -> Bool {
+  sign = if side == :above { 1 } else { -1 }
+  if vertex.x < from.x or vertex.x > to.x { return true }
+  if from.x == to.x {
+    return sign * vertex.y > sign * from.y and sign * vertex.y > sign * to.y
+  }
+
+  sign * vertex.y * (to.x - from.x)
+    > sign * (from.y * (to.x - vertex.x) + to.y * (vertex.x - from.x))
+}
+
+// A line that ends against a step only touches it, so its two ends are left out.
+spec fn lies_beyond(vertex: Vertex, side: Side, line: Outline) -> Bool {
+  line.vertices[0].x < vertex.x < line.vertices[line.vertices.size - 1].x
+    and every i in 0..line.vertices.size - 1 {
+      is_clear(vertex, side, line.vertices[i], line.vertices[i + 1])
+    }
+}
+
+// At no millimetre across the section is `lower` above `upper`, and no step goes through the other
+// line.
 pub spec fn stays_below(lower: Outline, upper: Outline) -> Bool {
-  every i in 0..lower.vertices.size - 1 {
+  (every i in 0..lower.vertices.size - 1 {
     every j in 0..upper.vertices.size - 1 {
       never_higher(
         Segment { from: lower.vertices[i], to: lower.vertices[i + 1] },
         Segment { from: upper.vertices[j], to: upper.vertices[j + 1] },
       )
     }
-  }
+  })
+    and (every vertex in lower.vertices { not lies_beyond(vertex, :above, upper) })
+    and (every vertex in upper.vertices { not lies_beyond(vertex, :below, lower) })
 }
 
 proof fn line_stays_negative(offset: Int, slope: Int, left: Int, right: Int, x: Int) {
@@ -152,6 +187,28 @@ fn Segment.find_rise_above(self, other: Segment) -> Millimetres? {
   none
 }
 
+fn Segment.reaches(self, vertex: Vertex, side: Side) -> Bool {
+  claim result == not is_clear(vertex, side, @from, @to)
+
+  if vertex.x < @from.x or vertex.x > @to.x { return false }
+  match side {
+    :above if @width() == 0 => vertex.y <= max(@from.y, @to.y)
+    :below if @width() == 0 => vertex.y >= min(@from.y, @to.y)
+    :above => vertex.y * @width() <= @scaled_height(vertex.x)
+    :below => vertex.y * @width() >= @scaled_height(vertex.x)
+  }
+}
+
+fn Outline.has_beyond(self, vertex: Vertex, side: Side) -> Bool {
+  claim result == lies_beyond(vertex, side, self)
+
+  for i in 0..@vertices.size - 1 {
+    if @segment(i).reaches(vertex, side) { return false }
+  }
+
+  @left() < vertex.x < @right()
+}
+
 // Returns an x at which this line is above the other. Touching it doesn't count.
 pub fn Outline.find_rise_above(self, other: Outline) -> Millimetres? {
   claim (result is none) == stays_below(self, other)
@@ -160,6 +217,14 @@ pub fn Outline.find_rise_above(self, other: Outline) -> Millimetres? {
     for j in 0..other.vertices.size - 1 {
       if @segment(i).find_rise_above(other.segment(j)) is some(x) { return x }
     }
+  }
+
+  for vertex in @vertices {
+    if other.has_beyond(vertex, :above) { return vertex.x }
+  }
+
+  for vertex in other.vertices {
+    if @has_beyond(vertex, :below) { return vertex.x }
   }
 
   none

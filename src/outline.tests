@@ -26,6 +26,21 @@ test "two lines may step down together, as at a fault" {
   expect line([(0.0, 4.0), (4.1, 4.0), (4.1, 0.0), (9.0, 0.0)]).find_rise_above(upper) == 4000
 }
 
+test "a step that goes through the other line crosses it, even if it comes straight back" {
+  (upper, lower) = (line([(0.0, 5.0), (9.0, 5.0)]), line([(0.0, 0.0), (9.0, 0.0)]))
+  (tip, crossing) = each((5.0, none), (5.001, some(4000)))
+  spike = line([(0.0, 0.0), (4.0, 0.0), (4.0, tip), (4.0, 0.0), (9.0, 0.0)])
+  expect spike.find_rise_above(upper) == crossing
+  slot = line([(0.0, 5.0), (4.0, 5.0), (4.0, 5.0 - tip), (4.0, 5.0), (9.0, 5.0)])
+  expect lower.find_rise_above(slot) == crossing
+  expect line([(0.0, 0.0), (4.0, 0.0), (4.0, tip)]).find_rise_above(upper) == crossing
+}
+
+test "a line may end against the wall of a basin" {
+  basin = line([(0.0, 9.0), (0.0, 0.0), (9.0, 0.0), (9.0, 9.0)])
+  expect basin.find_rise_above(line([(0.0, 5.0), (9.0, 5.0)])) is none
+}
+
 test "the largest coordinates don't overflow" {
   falling = line([(-1e6, 1e6), (1e6, -1e6)])
   expect falling.find_rise_above(falling) is none
