@@ -1,6 +1,8 @@
 // Reads a section file. README.md describes the format.
+part parser_terms
+
 import ./ground { Ground }
-import ./outline { Outline, metres }
+import ./outline { Outline, metres, stays_below }
 import ./section { Load, Section, Settings, Span }
 import ./strata { Layer, Soil, Strata }
 import ./words { Mistake }
@@ -27,6 +29,31 @@ fn span_of(line: Outline) -> Span {
 }
 
 fn Draft.read_line(edit self, line: Int, keyword: Str, values: [Str]) {
+  claim if succeeds and keyword == "base" {
+    old @awaiting_base is some(soil)
+      and @awaiting_base is none
+      and identical(
+        @strata.layers,
+        old @strata.layers + [Layer { soil, base: words.outline(values) }],
+      )
+  }
+
+  claim if succeeds and keyword != "base" {
+    identical(@strata.layers, old @strata.layers)
+      and old @awaiting_base is none
+      and if keyword == "layer" {
+        identical(@awaiting_base, some(words.soil(values)))
+      } else {
+        @awaiting_base is none
+      }
+  }
+
+  claim if succeeds { Strata.add never failed }
+  claim if fails and Strata.add failed _ {
+    keyword == "base"
+      and any upper in old @strata.layers { not stays_below(words.outline(values), upper.base) }
+  }
+
   if @awaiting_base is some(soil) and keyword != "base" {
     fail Mistake { message: "expected the base of layer {soil.name}" }
   }
@@ -123,16 +150,58 @@ fn Draft.finish(self) -> Section {
   }
 }
 
-pub fn parse(input: [u8]) -> Section {
-  text = input.utf8() else fail Refusal { line: none, message: "the file isn't UTF-8 text" }
+// The words on a line, up to any comment.
+type Row = List<Str>
+
+fn rows_of(text: Str) -> List<Row> {
+  spec lines = text.trim_prefix("\u{feff}").lines()
+  claim result.size == lines.size
+  claim every at, line in lines { result[at] == line.bytes.cut('#').0.word_list() }
+
+  text.trim_prefix("\u{feff}").lines().map(line => line.cut('#').0.words().list())
+}
+
+fn read_rows(rows: [Row]) -> Section {
+  claim if succeeds { gives_layers(rows, rows.size, result.strata.layers, none) }
+  claim if has_crossing(rows) { fails }
+  claim if fails and Strata.add failed _ { has_crossing(rows) }
+
   var draft = Draft {}
-  for index, line in text.trim_prefix("\u{feff}").lines() {
-    parts = line.cut('#').0.words().list()
-    keyword = parts.first() else continue
-    draft.read_line(index + 1, keyword, parts[1..]) catch mistake {
+  for index, row in rows {
+    invariant gives_layers(rows, index, draft.strata.layers, draft.awaiting_base)
+    invariant Strata.add never failed
+    invariant every layer in draft.strata.layers {
+      any at in 0..index {
+        begins(rows[at], "base") and identical(outline_on(rows[at]), some(layer.base))
+      }
+    }
+
+    keyword = row.first() else continue
+    draft.read_line(index + 1, keyword, row[1..]) catch mistake {
+      prove if Strata.add failed _ {
+        any earlier in 0..index { bases_cross(rows[earlier], rows[index]) }
+      }
+
       fail Refusal { line: index + 1, message: mistake.message }
     }
   }
 
   draft.finish()
+}
+
+pub fn parse(input: [u8]) -> Section {
+  // Every layer in the file is in the section, in order and with its own base, and no other is.
+  claim if succeeds {
+    input.utf8() is some(text)
+      and gives_layers(rows_of(text), rows_of(text).size, result.strata.layers, none)
+  }
+
+  // A file in which any two bases cross is refused, and no other is refused for that reason.
+  claim if input.utf8() is some(text) and has_crossing(rows_of(text)) { fails }
+  claim if fails and Strata.add failed _ {
+    input.utf8() is some(text) and has_crossing(rows_of(text))
+  }
+
+  text = input.utf8() else fail Refusal { line: none, message: "the file isn't UTF-8 text" }
+  read_rows(rows_of(text))
 }

@@ -58,6 +58,42 @@ test "crossing boundaries are refused, with the place" {
     == "5: soil boundaries cross: the base of sand is above the base of clay at x = 12.5"
 }
 
+// With so few heights, bases often touch. One with no middle runs straight across.
+type Height = Int where 0 <= it <= 2
+data Base { left: Height, middle: Height?, right: Height, drop: Height, has_comment: Bool }
+type Bases = List<Base> where 1 <= it.size <= 4
+
+test "a file is refused at the first base that crosses, and otherwise has every layer" (
+  bases: Bases,
+) {
+  var text = "ground 0,9 2,8\n", lowered = 0, first_crossing: Int? = none
+  var doubled_heights = List<[Int; 3]>()
+  for n, base in bases {
+    lowered += base.drop
+    (left, right) = (base.left - lowered, base.right - lowered)
+    middle = base.middle.map(height => height - lowered)
+    if base.has_comment { text.add("\n# base 0,5 2,5\nload 1 from 0 to 1\n") }
+    text.add("layer soil{n} weight 20 cohesion {n} friction 30\n")
+    text.add("base 0,{left} {middle.map(height => "1,{height}") else ""} 2,{right}\n")
+
+    heights = [2 * left, middle.map(height => 2 * height) else (left + right), 2 * right]
+    crosses = doubled_heights.any(upper => [0, 1, 2].any(x => heights[x] > upper[x]))
+    if crosses and first_crossing is none { first_crossing = text.lines().size }
+    doubled_heights.push(heights)
+  }
+
+  if first_crossing is some(line) {
+    expect refusal(text).starts_with("{line}: soil boundaries cross: ")
+    return
+  }
+
+  layers = parse(text).strata.layers
+  expect layers.map(layer => layer.soil.name) == List.filled_by(bases.size, n => "soil{n}")
+  for n, layer in layers {
+    expect [0, 1, 2].all(x => 2.0 * layer.base.height_at(F64(x)) == F64(doubled_heights[n][x]))
+  }
+}
+
 test "a file with a part missing is refused" {
   expect refusal("") == "there's no ground"
   expect refusal("ground 0,0 1,1") == "there's no layer"

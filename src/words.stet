@@ -36,6 +36,12 @@ fn vertex(word: Str) -> Vertex {
 }
 
 pub fn outline(words: [Str]) -> Outline {
+  // Every point is kept, in order.
+  claim if succeeds {
+    result.vertices.size == words.size
+      and every at, word in words { result.vertices[at] == vertex(word) }
+  }
+
   var vertices = List<Vertex>()
   for word in words { vertices.push(vertex(word)) }
 

@@ -1,0 +1,51 @@
+// The terms in which the parser's claims say what a file holds. They look at each row by itself,
+// and not through a Draft.
+part of parser
+
+spec fn begins(row: Row, keyword: Str) -> Bool { row.size > 0 and row[0] == keyword }
+
+spec fn times(rows: [Row], keyword: Str) -> Int { rows.count(row => begins(row, keyword)) }
+
+// These read one row by itself, for the claims.
+fn outline_on(row: Row) -> Outline? {
+  words.outline(try row.slice(1, row.size)) catch _ { return none }
+}
+
+fn soil_on(row: Row) -> Soil? {
+  words.soil(try row.slice(1, row.size)) catch _ { return none }
+}
+
+// In the first `end` rows, the nth `layer` gives the nth soil, and the nth `base` its outline.
+spec fn gives_layers(rows: [Row], end: Int, layers: [Layer], awaiting_base: Soil?) -> Bool {
+  0 <= end <= rows.size
+    and times(rows[..end], "base") == layers.size
+    and times(rows[..end], "layer") == layers.size + Int(awaiting_base is not none)
+    and (every at in 0..end {
+      if begins(rows[at], "base") {
+        layers.get(times(rows[..at], "base")) is some(layer)
+          and identical(outline_on(rows[at]), some(layer.base))
+      }
+    })
+    and every at in 0..end {
+      if begins(rows[at], "layer") {
+        n = times(rows[..at], "layer")
+        soil = if layers.get(n) is some(layer) { some(layer.soil) } else { awaiting_base }
+        n < times(rows[..end], "layer") and identical(soil_on(rows[at]), soil)
+      }
+    }
+}
+
+// Whether the later of two rows is a base that rises above the earlier one's.
+spec fn bases_cross(earlier: Row, later: Row) -> Bool {
+  begins(earlier, "base")
+    and begins(later, "base")
+    and outline_on(earlier) is some(upper)
+    and outline_on(later) is some(lower)
+    and not stays_below(lower, upper)
+}
+
+spec fn has_crossing(rows: [Row]) -> Bool {
+  any later in 0..rows.size {
+    any earlier in 0..later { bases_cross(rows[earlier], rows[later]) }
+  }
+}
