@@ -48,6 +48,15 @@ fn Draft.read_line(edit self, line: Int, keyword: Str, values: [Str]) {
       }
   }
 
+  claim if succeeds {
+    identical(@ground, if keyword == "ground" { some(words.outline(values)) } else { old @ground })
+      and identical(
+        @water,
+        if keyword == "water" { some(words.outline(values)) } else { old @water },
+      )
+      and @loads.size == old @loads.size + Int(keyword == "load")
+  }
+
   claim if succeeds { Strata.add never failed }
   claim if fails and Strata.add failed _ {
     keyword == "base"
@@ -163,12 +172,19 @@ fn rows_of(text: Str) -> List<Row> {
 
 fn read_rows(rows: [Row]) -> Section {
   claim if succeeds { gives_layers(rows, rows.size, result.strata.layers, none) }
+  claim if succeeds { skips_nothing(rows, result) }
   claim if has_crossing(rows) { fails }
   claim if fails and Strata.add failed _ { has_crossing(rows) }
 
   var draft = Draft {}
   for index, row in rows {
     invariant gives_layers(rows, index, draft.strata.layers, draft.awaiting_base)
+    invariant every at in 0..index { is_blank_or_known(rows[at]) }
+    invariant gives_outline(rows, index, "ground", draft.ground)
+    invariant gives_outline(rows, index, "water", draft.water)
+    invariant draft.ground is none or draft.keywords_seen.has("ground")
+    invariant draft.water is none or draft.keywords_seen.has("water")
+    invariant times(rows[..index], "load") == draft.loads.size
     invariant Strata.add never failed
     invariant every layer in draft.strata.layers {
       any at in 0..index {
@@ -194,6 +210,12 @@ pub fn parse(input: [u8]) -> Section {
   claim if succeeds {
     input.utf8() is some(text)
       and gives_layers(rows_of(text), rows_of(text).size, result.strata.layers, none)
+  }
+
+  // Every line has a known keyword. The ground and the water are the file's, and each load is
+  // counted.
+  claim if succeeds {
+    input.utf8() is some(text) and skips_nothing(rows_of(text), result)
   }
 
   // A file in which any two bases cross is refused, and no other is refused for that reason.

@@ -49,3 +49,25 @@ spec fn has_crossing(rows: [Row]) -> Bool {
     any earlier in 0..later { bases_cross(rows[earlier], rows[later]) }
   }
 }
+
+spec fn is_blank_or_known(row: Row) -> Bool {
+  row.size == 0
+    or row[0] is "ground" | "layer" | "base" | "water" | "load" | "left-end" | "right-end"
+      | "min-depth" | "slices" | "grid" | "iterations"
+}
+
+// In the first `end` rows, one gives this outline after the keyword, or none does if there's none.
+spec fn gives_outline(rows: [Row], end: Int, keyword: Str, line: Outline?) -> Bool {
+  0 <= end <= rows.size
+    and times(rows[..end], keyword) == Int(line is not none)
+    and every at in 0..end {
+      if begins(rows[at], keyword) { identical(outline_on(rows[at]), line) }
+    }
+}
+
+spec fn skips_nothing(rows: [Row], section: Section) -> Bool {
+  (every row in rows { is_blank_or_known(row) })
+    and gives_outline(rows, rows.size, "ground", section.ground.outline)
+    and gives_outline(rows, rows.size, "water", section.water)
+    and times(rows, "load") == section.loads.size
+}
