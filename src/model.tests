@@ -27,6 +27,12 @@ pub fn factor(
   right: F64,
   count: Int,
 ) -> F64? {
+  // A corner of the ground can dip below the circle between two strips.
+  for corner in section.ground.outline.vertices {
+    (x, y) = (F64(corner.x) / 1000.0, F64(corner.y) / 1000.0)
+    if left < x < right and y < cy and (x - cx).hypot(y - cy) > radius + 1e-6 { return none }
+  }
+
   width = (right - left) / F64(count)
   layers = section.strata.layers
   var strips = List<Strip>()

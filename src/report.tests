@@ -1,3 +1,4 @@
+import ./model
 import ./samples { layered, section_of }
 import ./search { search }
 import ./trial { Trial }
@@ -49,6 +50,51 @@ test "the printed factor follows by hand from the printed slices" {
   }
 
   expect factor.is_near(resisting / driving, 0.003)
+}
+
+test "each column of the table holds what its heading says" {
+  section = section_of(layered + "grid 3")
+  slip = search(section).weakest else panic("a circle is solved")
+  rows = slice_table(section, slip).lines().map(line => line.words().list())
+  expect rows[0].join(" ")
+    == "slice x width height alpha weight load pore m-alpha resist drive soil"
+  expect rows.size == slip.slices.size + 3
+
+  var totals = [0.0; 4]
+  for index, slice in slip.slices {
+    (row, soil) = (rows[index + 2], section.strata.layers[slice.layer].soil)
+    (alpha, tan_phi) = (slice.sin_alpha.asin(), soil.friction.to_radians().tan())
+    m_alpha = alpha.cos() + alpha.sin() * tan_phi / slip.factor
+    vertical = slice.weight + slice.load
+    resist = (
+      soil.cohesion * slice.width + (vertical - slice.pore_pressure * slice.width) * tan_phi
+    ) / m_alpha
+    drive = vertical * alpha.sin()
+    height = model.height(section.ground.outline, slice.x) - slip.arc.height_at(slice.x)
+    columns = [
+      (slice.x, 2),
+      (slice.width, 3),
+      (height, 2),
+      (alpha.to_degrees(), 1),
+      (slice.weight, 2),
+      (slice.load, 2),
+      (slice.pore_pressure, 2),
+      (m_alpha, 3),
+      (resist, 2),
+      (drive, 2),
+    ]
+    expect row[0] == "{index + 1}" and row[11] == soil.name
+    for column, (value, places) in columns {
+      expect number(row[column + 1]).is_near(value, 0.51 / 10.0.powi(places))
+    }
+
+    for n, value in [slice.weight, slice.load, resist, drive] { totals[n] += value }
+  }
+
+  last = rows[rows.size - 1]
+  expect last[0] == "total" and last.size == 5
+  for n, total in totals { expect number(last[n + 1]).is_near(total, 0.0051) }
+  expect (number(last[3]) / number(last[4])).is_near(slip.factor, 1e-4)
 }
 
 test "the report has the tally's own circle and counts" {

@@ -151,3 +151,21 @@ test "a mirrored section has the same factor" {
     """
   expect lowest_factor(mirrored).is_near(lowest_factor(layered), 0.0005)
 }
+
+type Place = Int where 0 <= it <= 25
+
+test "the weakest circle's ends are within their ranges" (left: [Place; 2], right: [Place; 2]) {
+  (lefts, rights) = (left.sorted(), right.map(x => x + 35).sorted())
+  tally = search(section_of("""
+    ground 0,10 20,10 20,8 40,0 60,0
+    layer clay weight 20 cohesion 10 friction 25
+    base 0,-30 60,-30
+    left-end from {lefts[0]} to {lefts[1]}
+    right-end from {rights[0]} to {rights[1]}
+    slices 10
+    grid 2
+    """))
+  arc = tally.weakest?.arc else panic("a circle is solved")
+  expect F64(lefts[0]) - 1e-9 <= arc.left.x <= F64(lefts[1]) + 1e-9
+  expect F64(rights[0]) - 1e-9 <= arc.right.x <= F64(rights[1]) + 1e-9
+}

@@ -53,6 +53,82 @@ test "a circle's factor, and whether it's underground, match the model's" (
   }
 }
 
+type Metres = Int where 0 <= it <= 8
+type Degrees = Int where 0 <= it <= 30
+type Tenths = Int where 1 <= it <= 7
+
+// A face that falls or rises by up to 8 m. With no run it's vertical.
+data Face { run: Metres, height: Metres, is_rising: Bool }
+
+data Site {
+  faces: [Face; 2],
+  boundary: [Metres; 3],
+  water: [Metres; 3],
+  friction: [Degrees; 2],
+  load_at: Metres,
+}
+
+fn Site.text(self) -> Text {
+  var ground = "0,0", x = 0, y = 0
+  for face in @faces {
+    ground.add(" {x + 10},{y}")
+    x += 10 + face.run
+    y += if face.is_rising { face.height } else { -face.height }
+    ground.add(" {x},{y}")
+  }
+
+  """
+    ground {ground} 50,{y}
+    layer upper weight 16 saturated 19 cohesion 9 friction {@friction[0]}
+    base 0,{2 - @boundary[0]} 14,{2 - @boundary[1]} 14,{2 - @boundary[2]} 50,-2
+    layer lower weight 20 saturated 23 cohesion 21 friction {@friction[1]}
+    base 0,-12 50,-17
+    water 0,{2 - @water[0]} 17,{2 - @water[1]} 50,{2 - @water[2]}
+    load 40 from {2 * @load_at} to {3 * @load_at + 2}
+    load 15 from 9 to 30
+    slices 200
+    min-depth 0.01
+    """
+}
+
+fn expect_model_agrees(section: Section, trial: Trial) {
+  (from, to) = ends(section, trial.left, trial.right) else panic("they're apart")
+  arc = Arc(from, to, trial.bend)
+  expected = model.factor(section, arc.centre.x, arc.centre.y, arc.radius, from.x, to.x, 4000)
+
+  // Reciprocals are compared, since the factor of a mass that's nearly balanced has no bound.
+  match analyse(section, trial) {
+    :solved(slip) => expect expected is some(factor)
+      and (1.0 / slip.factor).is_near(1.0 / factor, 0.001 + 0.002 / factor)
+    :invalid(:balanced) => expect expected is some(factor) and not (factor < 100.0)
+    :invalid(_) => expect expected is none
+    :unconverged => expect false
+  }
+}
+
+test "on any two faces, with steps, water and loads, a circle's outcome matches the model's" (
+  site: Site,
+  left: Metres,
+  length: Metres,
+  tenths: Tenths,
+) {
+  set_time_limit(120s)
+  start = 0.3 + 2.0 * F64(left)
+  trial = Trial { left: start, right: start + 12.0 + 2.5 * F64(length), bend: F64(tenths) / 10.0 }
+  expect_model_agrees(section_of(site.text()), trial)
+}
+
+test "a circle that passes a tenth of a millimetre over the toe leaves the ground" {
+  section = section_of("""
+    ground 0,0 10,0 17,-7 27,-7 34,-14 50,-14
+    layer clay weight 20 cohesion 21 friction 0
+    base 0,-20 50,-20
+    """)
+  trial = Trial { left: 10.3, right: 39.8, bend: 0.4 }
+  expect analyse(section, trial) is :invalid(:leaves_ground)
+  expect_model_agrees(section, trial)
+}
+
 test "a sliver off an enormous cliff is too thin" {
   section = section_of("""
     ground -1,0 0,0 0.02,-90000 0.04,-180000
