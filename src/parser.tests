@@ -138,3 +138,56 @@ test "a line that can't be understood is refused" {
   )
   expect refusal(plain + line) == "4: {message}"
 }
+
+test "a base has to reach both ends of the ground" {
+  base = each("base 0.001,-9 30,-9", "base 0,-9 29.999,-9")
+  expect refusal(plain + "layer sand weight 19 cohesion 0 friction 33\n" + base)
+    == "5: this has to span the ground, from x = 0 to 30"
+}
+
+test "a second setting is refused, and doesn't replace the first" {
+  line = each(
+    "water 0,1 30,1",
+    "left-end from 0 to 9",
+    "right-end from 9 to 30",
+    "min-depth 1",
+    "slices 20",
+    "grid 20",
+    "iterations 20",
+  )
+  expect refusal("{plain}{line}\n{line}") == "5: {line.cut(' ').0} is given twice"
+}
+
+test "a number is accepted at each of its limits, and refused just past it" {
+  (line, allowed, refused) = each(
+    ("min-depth N", ["0.01", "1000"], ["0.009", "1000.1"]),
+    ("slices N", ["10", "1000"], ["9", "1001"]),
+    ("grid N", ["2", "1000"], ["1", "1001"]),
+    ("iterations N", ["1", "1000"], ["0", "1001"]),
+    ("load N from 0 to 1", ["0", "1e6"], ["-0.1", "1000000.1"]),
+    ("layer a weight N cohesion 1 friction 1", ["0.01", "1000"], ["0.009", "1000.1"]),
+    (
+      "layer a weight 0.01 saturated N cohesion 1 friction 1",
+      ["0.01", "1000"],
+      ["0.009", "1000.1"],
+    ),
+    ("layer a weight 1 cohesion N friction 1", ["0", "1e6"], ["-0.1", "1000000.1"]),
+    ("layer a weight 1 cohesion 1 friction N", ["0", "89"], ["-0.1", "89.1"]),
+  )
+  text = plain + line + if line.starts_with("layer") { "\nbase 0,-9 30,-9" } else { "" }
+  for number in allowed { expect refusal(text.replace("N", number)) == "accepted" }
+  for number in refused {
+    expect refusal(text.replace("N", number)).ends_with(", not '{number}'")
+  }
+}
+
+test "settings that are left out have the defaults in README.md" {
+  expect parse(plain).settings == Settings {
+    left_end: none,
+    right_end: none,
+    min_depth: 0.5,
+    slices: 30,
+    grid: 30,
+    iterations: 100,
+  }
+}
