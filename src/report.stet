@@ -80,6 +80,11 @@ fn warnings(section: Section, tally: Tally, slip: Slip) -> List<Text> {
       == edges.is_at(edge, section, slip)
   }
 
+  // One unconverged circle is enough for a warning, since it may be the weakest.
+  claim if tally.unconverged > 0 {
+    result.has("some circles didn't converge, and one may be weaker. Raise iterations.")
+  }
+
   var found = edges.reached(section, slip)
     .map(edge => "the circle is at the search's edge:\n  {edge.description}")
   if tally.unconverged > 0 {

@@ -133,6 +133,14 @@ test "each warning is given when it applies, and not otherwise" {
     .contains("Warning: m-alpha is below 0.2")
 }
 
+test "a small m-alpha at a steep upper end isn't warned of" {
+  section = section_of(slope + "layer clay weight 20 cohesion 30 friction 1\nbase 0,-30 60,-30")
+  var tally = Tally.new()
+  _ = tally.try_circle(section, Trial { left: 15.0, right: 42.0, bend: 1.0 })
+  slip = tally.weakest else panic("the circle is solved")
+  expect slip.slices[0].m_alpha(slip.factor) < 0.2 and not has_unreliable_toe(slip)
+}
+
 test "soil with no strength has the factor 0" {
   text = report_on(slope + "layer mud weight 20 cohesion 0 friction 0\nbase 0,-9 60,-9")
   expect text.starts_with("Lowest factor of safety: 0.000 (below 1: the slope fails)\n")

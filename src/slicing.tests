@@ -90,3 +90,22 @@ test "the slices cover the arc, with no gap and no overlap" (a: Tenths, b: Tenth
 
   expect reached.is_near(right.x, 1e-9)
 }
+
+test "a slice ends where the water table meets the arc, and at each end of a load" {
+  slices = cut(
+    section_of("""
+      ground -9,0 9,0
+      layer clay weight 20 cohesion 1 friction 0
+      base -9,-9 9,-9
+      water -9,-3 9,-3
+      load 10 from -1.23 to 2.34
+      """),
+    half_circle,
+  )
+  x = each(-4.0, 4.0, -1.23, 2.34)
+  expect slices.any(slice => (slice.x + slice.width / 2.0).is_near(x, 1e-9))
+}
+
+test "a circle that only touches a boundary has the strength of the soil above it" {
+  expect layer_at(section_of(layered), 50.0, each(9.0, 9.0 - slack / 2.0)) == 1
+}

@@ -27,3 +27,9 @@ test "a reach of one point has one station" {
   section = section_of(small_face)
   expect within(section, Reach(section.ground, Span { low: 9.0, high: 9.0 })) == [9.0]
 }
+
+test "a range that ends at a vertical face takes in the whole face" {
+  section =
+    section_of("ground 0,5 10,5 10,0 20,0\nlayer a weight 1 cohesion 1 friction 1\nbase 0,-1 20,-1")
+  expect Reach(section.ground, Span { low: 10.0, high: 10.0 }) == Reach { low: 10.0, high: 15.0 }
+}

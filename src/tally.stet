@@ -50,6 +50,13 @@ pub fn Tally.try_circle(edit self, section: Section, trial: Trial) -> Factor? {
 fn Tally.record(edit self, take outcome: Outcome) -> Factor? {
   claim identical(@history, old @history + [old outcome])
 
+  // Of two circles with the same factor, the first is kept.
+  claim if old @weakest is some(first)
+      and old outcome is :solved(slip)
+      and slip.factor == first.factor {
+    identical(@weakest, old @weakest)
+  }
+
   @history = proof_only(@history + [outcome])
   @tried += 1
   match take outcome {
