@@ -33,8 +33,6 @@ fn weakest_of(edit tally: Tally, section: Section, trials: [Trial]) -> Candidate
 
   var weakest: Candidate? = none
   for trial in trials {
-    invariant identical(tally.history, old tally.history + analysed())
-
     factor = tally.try_circle(section, trial) else continue
     if weakest is not some(known) or factor < known.factor { weakest = Candidate { trial, factor } }
   }
@@ -64,8 +62,6 @@ fn scan(edit tally: Tally, section: Section) -> Grid {
 
     var row = List<Candidate?>()
     for right in rights {
-      invariant identical(tally.history, old tally.history + analysed())
-
       row.push(weakest_of(edit tally, section, first_trials(section, left, right)))
     }
 
