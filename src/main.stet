@@ -74,6 +74,9 @@ fn main() -> u8 {
   // Only `run` prints a report, only the search analyses circles, and a failure never exits with 0.
   claim run.calls.size <= 1
   claim every run(_) failed failure { result == failure.exit.code and result != 0 }
+  claim every run(_) failed failure { (result == 1) == (failure.exit is :refused) }
+  claim every run(_) failed failure { (result == 4) == (failure.exit is :none_solved) }
+  claim if run returned _ { result == 0 }
   claim never uses Stdout except [run, cli.read, cli.report]
   claim never uses trial.analyse except [search]
 
