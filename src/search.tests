@@ -192,3 +192,26 @@ test "refining alone gets from a poor circle to the weakest" {
   refine(edit tally, section, Candidate { trial, factor })
   expect tally.weakest is some(slip) and slip.factor.is_near(lowest_factor(text), 0.0005)
 }
+
+test "a trench that fails is found in a kilometre of rolling ground" {
+  set_time_limit(120s)
+  var ground = "ground"
+  for x in 0..=1000 by 5 {
+    ground.add(" {x},{8.0 * (F64(x) / 25.0).sin()}")
+    if x == 510 { ground.add(" 511,8 511,6.5 512,6.5 512,8") }
+  }
+
+  expect lowest_factor("{ground}\nlayer silt weight 20 cohesion 4 friction 30\nbase 0,-30 1000,-30")
+    .is_near(0.838, 0.005)
+}
+
+test "a pocket of soft fill is found in a long face" {
+  expect lowest_factor("""
+    ground 0,40 40,40 160,0 200,0
+    layer fill weight 18 cohesion 1 friction 10
+    base 0,50 101,25 102,17.5 105,16.5 106,25 200,25
+    layer clay weight 20 cohesion 25 friction 30
+    base 0,-20 200,-20
+    """)
+    .is_near(1.139, 0.005)
+}
