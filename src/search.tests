@@ -1,5 +1,5 @@
 import ./model
-import ./samples { layered, section_of }
+import ./samples { layered, line, section_of }
 
 test "the scan tries each pair of stations at each bend" {
   var tally = Tally.new()
@@ -214,4 +214,51 @@ test "a pocket of soft fill is found in a long face" {
     base 0,-20 200,-20
     """)
     .is_near(1.139, 0.005)
+}
+
+type Feature = trench | step | pocket | buried_pocket
+type Chainage = Int where 10 <= it <= 390
+type Width = Int where 2 <= it <= 5
+
+// A hillside of 400 m, whose ten terraces have more corners than the grid takes. It stands easily,
+// but for one feature of a few metres that begins at `x`.
+fn hillside(feature: Feature, x: F64, width: F64) -> Text {
+  terraces = List.filled_by(21, i => (20.0 * F64(i), -4.0 * F64(i) - 2.0 * F64(i % 2)))
+  (before, after) = (terraces.filter(p => p.0 < x), terraces.filter(p => p.0 > x + width))
+  natural = line(terraces)
+  (end, near, far) = (x + width, natural.height_at(x), natural.height_at(x + width))
+  plain = before + [(x, near), (end, far)] + after
+  hollow = before + [(x, near), (x, near - 2.0), (end, far - 2.0), (end, far)] + after
+  (ground, base, cover) = match feature {
+    :trench => (hollow, hollow, 0.0)
+    :step => {
+      stepped = before + [(x, near), (x + 0.3, near - 2.0)] + after
+      (stepped, stepped, 0.0)
+    }
+    :pocket => (plain, hollow, -0.1)
+    :buried_pocket => (plain, hollow, 0.1)
+  }
+
+  """
+    ground {ground.map(p => "{p.0},{p.1}").join(" ")}
+    layer fill weight 18 cohesion 0.5 friction 8
+    base {base.map(p => "{p.0},{p.1 - cover}").join(" ")}
+    layer silt weight 20 cohesion 5 friction 35
+    base 0,-150 400,-150
+    slices 10
+    grid 4
+
+    """
+}
+
+// This doesn't look at how the search chooses its circles. It tells it where to look, and compares.
+test "searching a whole section finds what searching just around its weak place does" (
+  feature: Feature,
+  x: Chainage,
+  width: Width,
+) {
+  set_time_limit(120s)
+  text = hillside(feature, F64(x), F64(width))
+  around = "from {x - 3} to {x + width + 3}\n"
+  expect lowest_factor(text) <= 1.05 * lowest_factor("{text}left-end {around}right-end {around}")
 }
