@@ -1,4 +1,5 @@
-// Looks for the weakest circle: first over a grid, and then closely around the grid's worst ones.
+// Looks for the weakest circle: first over a grid and at each detail of the section, and then
+// closely around the worst ones.
 import ./arc { Bend, bend_reaching, deepest, flattest }
 import ./bishop { Factor }
 import ./section { Section }
@@ -69,6 +70,52 @@ fn scan(edit tally: Tally, section: Section) -> Grid {
   }
 
   grid
+}
+
+// The circles that end at a place or straddle it, and go at most `size` metres from it.
+fn trials_around(section: Section, place: F64, size: F64) -> List<Trial> {
+  left_reach = Reach(section.ground, section.settings.left_end)
+  right_reach = Reach(section.ground, section.settings.right_end)
+  var trials = List<Trial>()
+  for (back, ahead) in [(size, 0.0), (0.0, size), (size, size)] {
+    left = (place - back).clamp(left_reach.low, left_reach.high)
+    right = (place + ahead).clamp(right_reach.low, right_reach.high)
+    if place - size <= left and right <= place + size {
+      trials.append(first_trials(section, left, right))
+    }
+  }
+
+  trials
+}
+
+// From the smallest slip that counts, up to those that the grid's even steps would find.
+fn detail_sizes(section: Section) -> List<F64> {
+  step = section.ground.length() / F64(section.settings.grid)
+  var sizes = List<F64>(), size = section.settings.min_depth
+  while size <= 2.0 * step {
+    sizes.push(size)
+    size *= 2.0
+  }
+
+  sizes
+}
+
+// A small trench or pocket can lie between two of the grid's stations. This returns one row, with
+// the weakest circle around each detail.
+fn scan_details(edit tally: Tally, section: Section) -> Grid {
+  claim identical(tally.history, old tally.history + analysed())
+
+  places = stations.details(section)
+  var row = List<Candidate?>()
+  for index, place in places {
+    // The weakest circle in a pocket often just fills it, from one detail to the next.
+    var sizes = detail_sizes(section)
+    if places.get(index + 1) is some(next) { sizes.push(next - place) }
+    trials = sizes.flat_map(size => trials_around(section, place, size))
+    row.push(weakest_of(edit tally, section, trials))
+  }
+
+  [row]
 }
 
 fn is_local_minimum(grid: Grid, row: Int, column: Int, factor: Factor) -> Bool {
@@ -179,7 +226,8 @@ pub fn search(section: Section) -> Tally {
 
   var tally = Tally.new()
   grid = scan(edit tally, section)
-  for candidate in worst_candidates(grid) {
+  details = scan_details(edit tally, section)
+  for candidate in worst_candidates(grid) + worst_candidates(details) {
     invariant identical(tally.history, analysed())
 
     refine(edit tally, section, candidate)

@@ -251,6 +251,12 @@ fn hillside(feature: Feature, x: F64, width: F64) -> Text {
     """
 }
 
+fn expect_feature_is_found(feature: Feature, x: Chainage, width: Width) {
+  text = hillside(feature, F64(x), F64(width))
+  around = "from {x - 3} to {x + width + 3}\n"
+  expect lowest_factor(text) <= 1.05 * lowest_factor("{text}left-end {around}right-end {around}")
+}
+
 // This doesn't look at how the search chooses its circles. It tells it where to look, and compares.
 test "searching a whole section finds what searching just around its weak place does" (
   feature: Feature,
@@ -258,7 +264,7 @@ test "searching a whole section finds what searching just around its weak place 
   width: Width,
 ) {
   set_time_limit(120s)
-  text = hillside(feature, F64(x), F64(width))
-  around = "from {x - 3} to {x + width + 3}\n"
-  expect lowest_factor(text) <= 1.05 * lowest_factor("{text}left-end {around}right-end {around}")
+  expect_feature_is_found(feature, x, width)
 }
+
+test "a circle that just fills a pocket is found" { expect_feature_is_found(:buried_pocket, 20, 3) }

@@ -27,5 +27,13 @@ pub data Section {
   settings: Settings,
 } where not strata.layers.is_empty()
 
+// Every base, and the water table.
+pub fn Section.boundaries(self) -> List<read Outline> {
+  var lines = List<read Outline>()
+  for layer in @strata.layers { lines.push(layer.base) }
+  if @water is some(water) { lines.push(water) }
+  lines
+}
+
 // Nothing slides below the last layer.
 pub fn Section.firm_base(self) -> read Outline { @strata.layers[@strata.layers.size - 1].base }

@@ -4,7 +4,7 @@
 // Even steps alone would miss a small face in a wide section, a narrow load or a thin seam, so more
 // stations are set around each of those.
 import ./ground { Ground }
-import ./outline { Outline }
+import ./outline { Outline, metres }
 import ./section { Section, Span }
 
 // The part of the ground where one end of a circle may be.
@@ -63,17 +63,17 @@ fn outcrop(base: Outline, ground: Ground, from: F64, to: F64) -> F64? {
   buried
 }
 
-// Sorts the places, and drops any that's within a millimetre of the one before.
-fn tidied(places: [F64]) -> List<F64> {
+// Sorts the places, and drops any that's within `spacing` metres of the one before.
+fn tidied(places: [F64], spacing: F64 = 0.001) -> List<F64> {
   var kept = List<F64>()
   for place in places.sorted_by(each => each) {
-    if kept.last() is not some(last) or place > last + 0.001 { kept.push(place) }
+    if kept.last() is not some(last) or place > last + spacing { kept.push(place) }
   }
 
   kept
 }
 
-// The places where the ground turns, a base comes out of it, or a load begins or ends.
+// The main places where the ground turns, a base comes out of it, or a load begins or ends.
 fn landmarks(section: Section) -> List<F64> {
   ground = section.ground
   turns = corners(ground, section.settings.grid)
@@ -107,4 +107,22 @@ pub fn within(section: Section, reach: Reach) -> List<F64> {
   }
 
   tidied(places.filter(place => reach.low <= place <= reach.high))
+}
+
+// The place of each vertex of the ground, and the place over each vertex of a boundary, in order.
+// The landmarks have to be few, since every pair of stations is tried. These leave out no feature,
+// since even a pocket of soil has a vertex somewhere between its two sides.
+pub fn details(section: Section) -> List<F64> {
+  ground = section.ground
+  var over_boundaries = List<F64>()
+  for boundary in section.boundaries() {
+    for vertex in boundary.vertices {
+      if ground.outline.left() < vertex.x < ground.outline.right() {
+        over_boundaries.push(ground.distances_at(metres(vertex.x)).0)
+      }
+    }
+  }
+
+  // The same circles cover vertices that are nearer together than the thinnest slip is deep.
+  tidied(ground.distances + tidied(over_boundaries, section.settings.min_depth))
 }
