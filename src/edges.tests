@@ -28,6 +28,15 @@ test "either limit of either range is an edge" {
     == [:right_end_range]
 }
 
+test "a circle at the foot of a step is at the limit that the step stands on" {
+  expect edges_of(soil + "ground 19,11 19,10 20,10 40,0 60,0") == [:ground_left]
+  expect edges_of(soil + "ground 0,0 20,0 40,10 41,10 41,11") == [:ground_right]
+  expect edges_of(soil + "ground 0,11 19,11 19,10 20,10 40,0 60,0\nleft-end from 19 to 30")
+    == [:left_end_range]
+  expect edges_of(soil + "ground 0,0 20,0 40,10 41,10 41,11 60,11\nright-end from 30 to 41")
+    == [:right_end_range]
+}
+
 test "soft clay slides on the firm base, and sand slides at the surface" {
   expect edges_of(slope + "layer clay weight 20 cohesion 30 friction 0\nbase 0,-3 60,-3")
     == [:firm_base]
