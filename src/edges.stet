@@ -1,5 +1,6 @@
 // Tells when a circle is at the edge of the search, where a weaker one may lie just outside.
 import ./arc { Arc, deepest, flattest }
+import ./outline { metres }
 import ./section { Section, Span }
 import ./stations { Reach }
 import ./trial { Slip, Trial, analyse, breaks_a_limit, largest_radius, narrowest }
@@ -41,20 +42,18 @@ fn Edge.is_reached(self, section: Section, slip: Slip) -> Bool {
   }
 }
 
-spec fn is_near_a_limit(section: Section, span: Span?, distance: F64) -> Bool {
-  span is not none
-    and (distance <= Reach(section.ground, span).low + 0.01
-      or distance >= Reach(section.ground, span).high - 0.01)
+spec fn is_near_a_limit(span: Span?, x: F64) -> Bool {
+  span is some(limits) and (x <= limits.low + 0.01 or x >= limits.high - 0.01)
 }
 
 // The edges as NOTES.md gives them. The numbers are written out, so that a changed limit shows.
 pub spec fn is_at(edge: Edge, section: Section, slip: Slip) -> Bool {
   (trial, arc, settings) = (slip.trial, slip.arc, section.settings)
   match edge {
-    :ground_left => trial.left <= 0.01
-    :ground_right => trial.right >= section.ground.length() - 0.01
-    :left_end_range => is_near_a_limit(section, settings.left_end, trial.left)
-    :right_end_range => is_near_a_limit(section, settings.right_end, trial.right)
+    :ground_left => arc.left.x <= metres(section.ground.outline.left()) + 0.01
+    :ground_right => arc.right.x >= metres(section.ground.outline.right()) - 0.01
+    :left_end_range => is_near_a_limit(settings.left_end, arc.left.x)
+    :right_end_range => is_near_a_limit(settings.right_end, arc.right.x)
     :firm_base =>
       arc.depth_below(section.firm_base()) >= -0.01 or arc.gap_to(section.firm_base()) <= 0.01
     :min_depth => arc.depth_below(section.ground.outline) <= settings.min_depth + 0.01
