@@ -34,8 +34,9 @@
 - The printed factor is rounded down. Of two circles with the same factor, the first tried is kept.
 - The search's edges are the ends of the ground, the limits of `left-end` and `right-end`, the last
   base, `min-depth`, the 1 cm limit on width, and the flattest and deepest arcs. Within 1 cm counts
-  as at the edge. The last base counts whether it's below the circle or beside it, as a wall of rock
-  is. A radius of half the largest counts as the flattest arc.
+  as at the edge. An end is measured by its x, so all of a vertical step at a limit is at the edge.
+  The last base counts whether it's below the circle or beside it, as a wall of rock is. A radius
+  of half the largest counts as the flattest arc.
 - There's also a warning if any circle was unconverged. Warnings are part of the report.
 - A circle that refining comes back to is tried, and counted, again.
 - If no circle is solved, the counts are still printed.

@@ -1,8 +1,7 @@
 // Tells when a circle is at the edge of the search, where a weaker one may lie just outside.
 import ./arc { Arc, deepest, flattest }
-import ./outline { metres }
+import ./outline { Point, metres }
 import ./section { Section, Span }
-import ./stations { Reach }
 import ./trial { Slip, Trial, analyse, breaks_a_limit, largest_radius, narrowest }
 
 pub table Edge    | description: Str {
@@ -20,22 +19,22 @@ pub table Edge    | description: Str {
 const length_margin = 0.01  // metres
 const bend_margin = 0.001
 
-fn is_at_limit(section: Section, span: Span?, distance: F64) -> Bool {
-  if span is none { return false }
-  reach = Reach(section.ground, span)
-  distance <= reach.low + length_margin or distance >= reach.high - length_margin
+// This goes by x, since the foot of a vertical step is far along the ground from its top.
+fn is_at_limit(span: Span?, end: Point) -> Bool {
+  limits = span else return false
+  end.x <= limits.low + length_margin or end.x >= limits.high - length_margin
 }
 
 fn Edge.is_reached(self, section: Section, slip: Slip) -> Bool {
-  (trial, settings) = (slip.trial, section.settings)
+  (trial, settings, ground) = (slip.trial, section.settings, section.ground.outline)
   match self {
-    :ground_left => trial.left <= length_margin
-    :ground_right => trial.right >= section.ground.length() - length_margin
-    :left_end_range => is_at_limit(section, settings.left_end, trial.left)
-    :right_end_range => is_at_limit(section, settings.right_end, trial.right)
+    :ground_left => slip.arc.left.x <= metres(ground.left()) + length_margin
+    :ground_right => slip.arc.right.x >= metres(ground.right()) - length_margin
+    :left_end_range => is_at_limit(settings.left_end, slip.arc.left)
+    :right_end_range => is_at_limit(settings.right_end, slip.arc.right)
     :firm_base => slip.arc.depth_below(section.firm_base()) >= -length_margin
       or slip.arc.gap_to(section.firm_base()) <= length_margin
-    :min_depth => slip.arc.depth_below(section.ground.outline) <= settings.min_depth + length_margin
+    :min_depth => slip.arc.depth_below(ground) <= settings.min_depth + length_margin
     :narrowest_arc => slip.arc.right.x - slip.arc.left.x <= narrowest + length_margin
     :flattest_arc => trial.bend <= flattest + bend_margin or slip.arc.radius >= largest_radius / 2.0
     :deepest_arc => trial.bend >= deepest - bend_margin
