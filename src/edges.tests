@@ -61,6 +61,16 @@ test "a wall of rock beside either end is the firm base too" {
   expect edges_of(slope + "layer clay weight 20 cohesion 10 friction 25\n" + base) == [:firm_base]
 }
 
+test "a slip hundreds of metres long that's held by a rib of rock is at the firm base" {
+  expect edges_of("""
+    ground 0,280 300,280 680,160 800,160 1220,0 1760,0
+    layer waste weight 19 cohesion 240 friction 25
+    base 0,0 560,0 600,200 640,200 720,0 720,-600 1760,-600
+    load 800 from 540 to 700
+    """)
+    == [:firm_base]
+}
+
 fn sand_cliff(height: Int) -> Text {
   """
     ground 0,{height} 20,{height} 20,0 40,0
