@@ -1,3 +1,4 @@
+import ./edges
 import ./model
 import ./samples { layered, line, section_of }
 
@@ -268,3 +269,26 @@ test "searching a whole section finds what searching just around its weak place 
 }
 
 test "a circle that just fills a pocket is found" { expect_feature_is_found(:buried_pocket, 20, 3) }
+
+type Times = Int where 1 <= it <= 1000
+type Tenths = Int where 0 <= it <= 40
+
+// Without the wall, the weakest circle would begin at x = 18. A whole search refines many circles,
+// and one of those may land on the edge by luck.
+test "at any size, refining comes to rest within the edge that holds it" (
+  times: Times,
+  tenths: Tenths,
+) {
+  (k, wall) = (F64(times), (20.0 + F64(tenths) / 10.0) * F64(times))
+  section = section_of("""
+    ground 0,{10.0 * k} {20.0 * k},{10.0 * k} {40.0 * k},0 {60.0 * k},0
+    layer clay weight 20 cohesion {10.0 * k} friction 25
+    base 0,{20.0 * k} {wall},{20.0 * k} {wall},{-20.0 * k} {60.0 * k},{-20.0 * k}
+    slices 10
+    """)
+  trial = Trial { left: 27.0 * k, right: 42.0 * k, bend: 0.4 }
+  var tally = Tally.new()
+  factor = tally.try_circle(section, trial) else panic("the circle is solved")
+  refine(edit tally, section, Candidate { trial, factor })
+  expect tally.weakest is some(slip) and edges.reached(section, slip).has(:firm_base)
+}
