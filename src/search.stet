@@ -13,6 +13,7 @@ const candidates_to_refine = 16
 // Refining moves each end by a share of the distance between the ends, and the bend by that share.
 const first_step = 0.125
 const last_step = 0.00005
+const last_stride = 0.001  // metres, to end well within the margin that counts as an edge
 const max_rounds = 400
 
 data Candidate { trial: Trial, factor: Factor }
@@ -198,7 +199,8 @@ fn refine(edit tally: Tally, section: Section, start: Candidate) {
       step = min(step * 1.5, first_step)
     } else {
       step /= 2.0
-      if step < last_step { return }
+      stride = step * (current.trial.right - current.trial.left)
+      if step < last_step and stride < last_stride { return }
     }
   }
 }
