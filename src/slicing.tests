@@ -109,3 +109,17 @@ test "a slice ends where the water table meets the arc, and at each end of a loa
 test "a circle that only touches a boundary has the strength of the soil above it" {
   expect layer_at(section_of(layered), 50.0, each(9.0, 9.0 - slack / 2.0)) == 1
 }
+
+test "a slab at the vertical end of an arc keeps its strength" {
+  slices = cut(
+    section_of("""
+      ground -9,0 9,0
+      layer slab weight 24 cohesion 2000 friction 0
+      base -9,-0.06 9,-0.06
+      layer clay weight 20 cohesion 30 friction 0
+      base -9,-9 9,-9
+      """),
+    half_circle,
+  )
+  expect slices[0].cohesion == 2000.0 and slices[slices.size - 1].cohesion == 2000.0
+}
