@@ -123,3 +123,33 @@ test "a slab at the vertical end of an arc keeps its strength" {
   )
   expect slices[0].cohesion == 2000.0 and slices[slices.size - 1].cohesion == 2000.0
 }
+
+type Thickness = Int where 2 <= it <= 200  // millimetres
+type HalfWidth = Int where 1 <= it <= 100
+type Degrees = Int where 30 <= it <= 90
+
+test "the slices in a layer are as long as the arc is in it, however steep that is" (
+  thickness: Thickness,
+  half_width: HalfWidth,
+  half_angle: Degrees,
+) {
+  (depth, x) = (F64(thickness) / 1000.0, each(0.0, 900_000.0))
+  section = section_of("""
+    ground -1e6,0 1e6,0
+    layer crust weight 20 cohesion 1 friction 0
+    base -1e6,{-depth} 1e6,{-depth}
+    layer clay weight 20 cohesion 2 friction 0
+    base -1e6,-200 1e6,-200
+    """)
+  arc = Arc(
+    Point { x: x - F64(half_width), y: 0.0 },
+    Point { x: x + F64(half_width), y: 0.0 },
+    F64(half_angle) / 90.0,
+  )
+
+  outer = F64(half_angle).to_radians()
+  radius = F64(half_width) / outer.sin()
+  expected = 2.0 * radius * (outer - (outer.cos() + depth / radius).acos())
+  in_crust = cut(section, arc).filter(slice => slice.layer == 0)
+  expect in_crust.sum(slice => slice.width / slice.cos_alpha).is_near(expected, 0.001)
+}
