@@ -32,6 +32,8 @@ fn Arc.drop_at(self, x: F64) -> F64 {
 
 pub fn Arc.height_at(self, x: F64) -> F64 { @centre.y - @drop_at(x) }
 
+pub fn Arc.point_at(self, x: F64) -> Point { Point { x, y: @height_at(x) } }
+
 // The angle at the centre, from straight down. It's positive to the right.
 pub fn Arc.angle_at(self, x: F64) -> F64 { (x - @centre.x).atan2(@drop_at(x)) }
 

@@ -104,7 +104,7 @@ fn Canvas.draw_arc(edit self, arc: Arc) {
   window = @window
   for column in 0..columns {
     x = window.x_of(F64(column) + 0.5)
-    if arc.left.x <= x <= arc.right.x { @mark(Point { x, y: arc.height_at(x) }, 'o') }
+    if arc.left.x <= x <= arc.right.x { @mark(arc.point_at(x), 'o') }
   }
 
   for row in 0..window.rows {

@@ -5,7 +5,8 @@ import ./section { Section }
 
 const water_weight = 9.81  // kN/m3
 
-// Two cuts that are closer than this many metres count as one.
+// Two cuts that are closer than this many metres along the arc count as one. Where the arc is
+// steep, a whole layer can lie within that much of x.
 const thinnest = 0.0005
 
 // The places where a slice has to end, so that each has a straight top, one soil under it, and an
@@ -20,12 +21,17 @@ fn breaks(section: Section, arc: Arc) -> List<F64> {
   for layer in section.strata.layers { places.append(arc.crossings(layer.base)) }
   if section.water is some(water) { places.append(arc.crossings(water)) }
   for load in section.loads { places.extend([load.span.low, load.span.high]) }
-  places.retain(x => arc.left.x < x < arc.right.x - thinnest)
+  places.retain(x => arc.left.x < x < arc.right.x)
   places.sort_by(x => x)
 
-  var kept: List<F64> = [arc.left.x]
+  var kept: List<F64> = [arc.left.x], last = arc.point_at(arc.left.x)
+  end = arc.point_at(arc.right.x)
   for x in places {
-    if x > kept[kept.size - 1] + thinnest { kept.push(x) }
+    point = arc.point_at(x)
+    if point.distance_to(last) > thinnest and point.distance_to(end) > thinnest {
+      kept.push(x)
+      last = point
+    }
   }
 
   kept.push(arc.right.x)
