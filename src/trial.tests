@@ -137,3 +137,30 @@ test "a sliver off an enormous cliff is too thin" {
     """)
   expect analyse(section, Trial { left: 0.99, right: 170_000.0, bend: 0.01 }) is :invalid(:too_thin)
 }
+
+// A block of foam fill behind the crest, from x = `left` to `right` at its floor. Its sides lean
+// out by `lean` metres on their way to 2 m above the ground.
+fn foam_fill(left: F64, right: F64, floor: F64, lean: F64) -> Section {
+  section_of("""
+    ground 0,6 20,6 26,0 60,0
+    layer foam weight 0.3 cohesion 18 friction 0
+    base 0,8 {left - lean},8 {left},{floor} {right},{floor} {right + lean},8 60,8
+    layer clay weight 19 cohesion 18 friction 0
+    base 0,-30 60,-30
+    """)
+}
+
+fn expect_close_to_model(section: Section, trial: Trial) {
+  :solved(slip) = analyse(section, trial) else panic("the circle is solved")
+  Arc { left, right, centre, radius } = slip.arc
+  expect model.factor(section, centre.x, centre.y, radius, left.x, right.x, 4000) is some(factor)
+    and slip.factor.is_near(factor, factor * 0.005)
+}
+
+test "a block of light fill with vertical sides is weighed as it's drawn" {
+  expect_close_to_model(foam_fill(12.0, 19.0, 1.0, 0.0), Trial {
+    left: 1.0,
+    right: 39.0,
+    bend: 0.7,
+  })
+}
