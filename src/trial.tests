@@ -164,3 +164,21 @@ test "a block of light fill with vertical sides is weighed as it's drawn" {
     bend: 0.7,
   })
 }
+
+type Decimetres = Int where 0 <= it <= 40
+
+test "wherever a boundary rises through the mass, and however steeply, the factor is the model's" (
+  left: Decimetres,
+  right: Decimetres,
+  floor: Decimetres,
+  lean: Decimetres,
+) {
+  set_time_limit(120s)
+  section = foam_fill(
+    8.0 + F64(left) / 10.0,
+    15.0 + F64(right) / 10.0,
+    F64(floor) / 5.0 - 3.0,
+    F64(lean * lean) / 200.0,
+  )
+  expect_close_to_model(section, Trial { left: 1.0, right: 39.0, bend: 0.7 })
+}
