@@ -29,6 +29,12 @@ pub fn Point.toward(self, other: Point, share: F64) -> Point {
   Point { x: @x + share * (other.x - @x), y: @y + share * (other.y - @y) }
 }
 
+// Twice the area of the triangle with two other points. It's positive if this one is to the left of
+// the way between them.
+pub fn Point.side_of(self, from: Point, to: Point) -> F64 {
+  (to.x - from.x) * (@y - from.y) - (to.y - from.y) * (@x - from.x)
+}
+
 // Returns the point that is nearest to this one, on the segment between two others.
 pub fn Point.nearest_between(self, from: Point, to: Point) -> Point {
   (run, rise) = (to.x - from.x, to.y - from.y)
@@ -83,6 +89,20 @@ pub fn Outline.height_at(self, x: F64) -> F64 {
   if x >= to.x { return to.y }
   if x <= from.x { return from.y }
   from.toward(to, (x - from.x) / (to.x - from.x)).y
+}
+
+// Returns each x at which the segment between two points goes through this line, between vertices.
+pub fn Outline.crossings(self, from: Point, to: Point) -> List<F64> {
+  var found = List<F64>()
+  for i in @segment_at(from.x)..=@segment_at(to.x) {
+    (a, b) = (@point(i), @point(i + 1))
+    (before, after) = (from.side_of(a, b), to.side_of(a, b))
+    if before * after >= 0.0 { continue }
+    x = from.toward(to, before / (before - after)).x
+    if a.x < x < b.x { found.push(x) }
+  }
+
+  found
 }
 
 data Segment { from: Vertex, to: Vertex }

@@ -52,3 +52,10 @@ test "heights are interpolated, and a step has the height of its right side" {
   expect [-1.0, 0.0, 1.0, 4.0, 6.0, 8.0].map(x => stepped.height_at(x))
     == [0.0, 0.0, 0.5, 7.0, 7.0, 9.0]
 }
+
+test "a segment's crossings are on the line, and not where a part of it would lead" {
+  ridge = line([(0.0, 0.0), (4.0, 4.0), (8.0, 0.0), (12.0, 0.0)])
+  expect ridge.crossings(Point { x: 0.0, y: 2.0 }, Point { x: 8.0, y: 2.0 }) == [2.0, 6.0]
+  expect ridge.crossings(Point { x: 0.0, y: 5.0 }, Point { x: 8.0, y: 5.0 }) == []
+  expect ridge.crossings(Point { x: 3.0, y: 2.0 }, Point { x: 5.0, y: 2.0 }) == []
+}

@@ -1,6 +1,7 @@
 // Cuts the soil above an arc into vertical slices.
 import ./arc { Arc, slack }
 import ./bishop { Slice }
+import ./outline { Outline }
 import ./section { Section }
 
 const water_weight = 9.81  // kN/m3
@@ -9,8 +10,23 @@ const water_weight = 9.81  // kN/m3
 // steep, a whole layer can lie within that much of x.
 const thinnest = 0.0005
 
-// The places where a slice has to end, so that each has a straight top, one soil under it, and an
-// even load. The first and last are the arc's ends.
+// A slice is weighed at its middle, which won't do if a boundary climbs through it. So this returns
+// each end of a segment over the arc that's steeper than 1 in 4, and where it meets the ground.
+fn steep_parts(boundary: Outline, ground: Outline, arc: Arc) -> List<F64> {
+  var places = List<F64>()
+  for i in boundary.segment_at(arc.left.x)..=boundary.segment_at(arc.right.x) {
+    (from, to) = (boundary.point(i), boundary.point(i + 1))
+    if 4.0 * (to.y - from.y).abs() > to.x - from.x {
+      places.extend([from.x, to.x])
+      places.append(ground.crossings(from, to))
+    }
+  }
+
+  places
+}
+
+// The places where a slice has to end, so that each has a straight top, one soil under it, no steep
+// boundary in part of it, and an even load. The first and last are the arc's ends.
 fn breaks(section: Section, arc: Arc) -> List<F64> {
   ground = section.ground.outline
   var places = List<F64>()
@@ -18,8 +34,11 @@ fn breaks(section: Section, arc: Arc) -> List<F64> {
     places.push(ground.point(i).x)
   }
 
-  for layer in section.strata.layers { places.append(arc.crossings(layer.base)) }
-  if section.water is some(water) { places.append(arc.crossings(water)) }
+  for boundary in section.boundaries() {
+    places.append(arc.crossings(boundary))
+    places.append(steep_parts(boundary, ground, arc))
+  }
+
   for load in section.loads { places.extend([load.span.low, load.span.high]) }
   places.retain(x => arc.left.x < x < arc.right.x)
   places.sort_by(x => x)

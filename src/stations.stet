@@ -27,9 +27,7 @@ fn corners(ground: Ground, count: Int) -> List<F64> {
     for at in 1..chosen.size {
       (from, to) = (ground.outline.point(chosen[at - 1]), ground.outline.point(chosen[at]))
       for index in chosen[at - 1] + 1..chosen[at] {
-        point = ground.outline.point(index)
-        area = (to.x - from.x) * (point.y - from.y) - (to.y - from.y) * (point.x - from.x)
-        offset = area.abs() / from.distance_to(to)
+        offset = ground.outline.point(index).side_of(from, to).abs() / from.distance_to(to)
         if offset > greatest {
           greatest = offset
           farthest = (at, index)

@@ -150,19 +150,8 @@ fn foam_fill(left: F64, right: F64, floor: F64, lean: F64) -> Section {
     """)
 }
 
-fn expect_close_to_model(section: Section, trial: Trial) {
-  :solved(slip) = analyse(section, trial) else panic("the circle is solved")
-  Arc { left, right, centre, radius } = slip.arc
-  expect model.factor(section, centre.x, centre.y, radius, left.x, right.x, 4000) is some(factor)
-    and slip.factor.is_near(factor, factor * 0.005)
-}
-
 test "a block of light fill with vertical sides is weighed as it's drawn" {
-  expect_close_to_model(foam_fill(12.0, 19.0, 1.0, 0.0), Trial {
-    left: 1.0,
-    right: 39.0,
-    bend: 0.7,
-  })
+  expect_model_agrees(foam_fill(12.0, 19.0, 1.0, 0.0), Trial { left: 1.0, right: 39.0, bend: 0.7 })
 }
 
 type Decimetres = Int where 0 <= it <= 40
@@ -180,5 +169,5 @@ test "wherever a boundary rises through the mass, and however steeply, the facto
     F64(floor) / 5.0 - 3.0,
     F64(lean * lean) / 200.0,
   )
-  expect_close_to_model(section, Trial { left: 1.0, right: 39.0, bend: 0.7 })
+  expect_model_agrees(section, Trial { left: 1.0, right: 39.0, bend: 0.7 })
 }
