@@ -139,6 +139,11 @@ test "a line that can't be understood is refused" {
   expect refusal(plain + line) == "4: {message}"
 }
 
+test "a comment that ends in a bare carriage return doesn't swallow the load after it" {
+  expect refusal(plain + "# traffic\rload 100 from 2 to 10")
+    == "4: this has a line break that isn't LF or CR LF"
+}
+
 test "a base has to reach both ends of the ground" {
   base = each("base 0.001,-9 30,-9", "base 0,-9 29.999,-9")
   expect refusal(plain + "layer sand weight 19 cohesion 0 friction 33\n" + base)
