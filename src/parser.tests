@@ -144,6 +144,36 @@ test "a comment that ends in a bare carriage return doesn't swallow the load aft
     == "4: this has a line break that isn't LF or CR LF"
 }
 
+// All that Unicode counts as the end of a line, and what converting a file twice leaves.
+table Ending          | text: Str  | is_usual: Bool {
+  lf                  | "\n"       | true
+  cr_lf               | "\r\n"     | true
+  cr_cr_lf            | "\r\r\n"   | true
+  cr                  | "\r"       | false
+  vertical_tab        | "\u{b}"    | false
+  form_feed           | "\u{c}"    | false
+  next_line           | "\u{85}"   | false
+  line_separator      | "\u{2028}" | false
+  paragraph_separator | "\u{2029}" | false
+}
+
+data LoadLine { has_comment: Bool, ending: Ending }
+
+test "however its lines end, a file is refused or has every load" (lines: List<LoadLine>) {
+  var text = "{plain}"
+  for line in lines {
+    text.add("load 5 from 0 to 1{if line.has_comment { " # a lorry" } else { "" }}")
+    text.add(line.ending.text)
+  }
+
+  section = parse(text) catch _ {
+    expect lines.any(line => not line.ending.is_usual)
+    return
+  }
+
+  expect section.loads.size == lines.size
+}
+
 test "a base has to reach both ends of the ground" {
   base = each("base 0.001,-9 30,-9", "base 0,-9 29.999,-9")
   expect refusal(plain + "layer sand weight 19 cohesion 0 friction 33\n" + base)
