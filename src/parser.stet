@@ -170,6 +170,11 @@ fn rows_of(text: Str) -> List<Row> {
   text.trim_prefix("\u{feff}").lines().map(line => line.cut('#').0.words().list())
 }
 
+// An editor may show these as the end of a line, so a comment that ran on past one would hide text.
+fn has_stray_break(line: Str) -> Bool {
+  line.trim().chars.any(c => c is '\r' | '\u{b}' | '\u{c}' | '\u{85}' | '\u{2028}' | '\u{2029}')
+}
+
 fn read_rows(rows: [Row]) -> Section {
   claim if succeeds { gives_layers(rows, rows.size, result.strata.layers, none) }
   claim if succeeds { skips_nothing(rows, result) }
@@ -225,5 +230,9 @@ pub fn parse(input: [u8]) -> Section {
   }
 
   text = input.utf8() else fail Refusal { line: none, message: "the file isn't UTF-8 text" }
+  if text.lines().find_where(has_stray_break) is some(index) {
+    fail Refusal { line: index + 1, message: "this has a line break that isn't LF or CR LF" }
+  }
+
   read_rows(rows_of(text))
 }
