@@ -41,10 +41,11 @@ pub fn ends(section: Section, left: F64, right: F64) -> (Point, Point)? {
 
 // The ground is straight between its vertices, so only a vertex can dip below the arc.
 fn leaves_ground(section: Section, trial: Trial, arc: Arc) -> Bool {
-  for i, distance in section.ground.distances {
-    if trial.left < distance < trial.right and arc.passes_above(section.ground.outline.point(i)) {
-      return true
-    }
+  ground = section.ground
+  first = ground.distances.partition_point(distance => distance <= trial.left)
+  beyond = ground.distances.partition_point(distance => distance < trial.right)
+  for i in first..beyond {
+    if arc.passes_above(ground.outline.point(i)) { return true }
   }
 
   false
