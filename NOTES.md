@@ -5,9 +5,17 @@
   layer's base may come out through the face. Two bases may touch, but never cross.
 - **What does a water table above the ground mean?** Taken as water that seeps out and drains away,
   so the pressure is measured from the ground there. A pond's weight would help to hold the slope
-  up, and that help isn't counted. The report says when this applies.
+  up, and that help isn't counted. Artesian pressure would weaken it, and that isn't counted either.
+  The report says when this applies.
 - **What about circles that Bishop's method handles badly?** Some programs discard a circle whose
   m-alpha is below 0.2. That could hide the weakest one, so here it's kept, with a warning.
+- **Should a range that leaves out part of the ground be warned of?** Taken as no, unless the circle
+  is at its limit. So a `left-end` that leaves out a cliff that fails at 0.42 can report 1.62 with
+  no warning. The alternative is to search without the ranges too, and say if that's weaker.
+- **Does a wall of no thickness in the last base stop a circle?** Taken as no, which gives the lower
+  factor. Circles go through `30,-9 30,4 30,-9`, but not through a wall 1 mm thick.
+- **Should bases that cross only after rounding be accepted?** Taken as no. A point that's meant to
+  lie on a sloping base can round to just above it, and the file is then refused.
 
 ## Rules that must always hold
 1. The circle I'm shown has the lowest factor of all the circles that were solved.
@@ -26,6 +34,8 @@
 - A vertical step that goes through another base crosses it, even if it comes straight back. A base
   that ends against a step only touches it.
 - Loads may overlap, and then add up. A load, and a range for an end, has to lie on the ground.
+- A slice ends at each point of the ground and each end of a load, and where a base or the water
+  table meets the circle. It also ends at each part of those that's steeper than 1 in 4.
 - Pore pressure is 9.81 kPa for each metre straight down from the water table. It can cancel a
   slice's friction, but never makes it negative. There's no suction, tension crack or earthquake.
 - A circle is invalid if it leaves the ground between its ends, cuts the last base, is thinner than
