@@ -1,4 +1,6 @@
 // Writes what a search found, for the engineer.
+part report_cases
+
 import unicode { Align }
 import ./bishop { Factor, Slice }
 import ./drawing
@@ -7,6 +9,7 @@ import ./outline { Outline, Point }
 import ./section { Section }
 import ./tally { Tally }
 import ./trial { Invalid, Slip }
+import ./verdict { Verdict, governing }
 
 // Whitman and Bailey's limit, below which a slice's normal force is unrealistically large.
 const lowest_reliable_m_alpha = 0.2

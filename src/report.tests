@@ -1,7 +1,9 @@
+import ./design { Case }
 import ./model
 import ./samples { layered, section_of }
 import ./search { search }
 import ./trial { Trial }
+import ./verdict { judge }
 
 fn report_on(text: Str) -> Text {
   section = section_of(text + "\ngrid 6")
@@ -207,4 +209,30 @@ test "a circle whose root is within rounding of an m-alpha of 0 is solved" {
     slices 10
     """)
   expect search(section).unconverged == 0
+}
+
+test "two decimals are rounded down, even one float away from a required factor" {
+  for hundredths in 10..=1000 {
+    exact = F64(hundredths) / 100.0
+    expect number(short_factor_text(exact)) == exact
+    expect number(short_factor_text(F64.from_bits(exact.bits() - 1))) == F64(hundredths - 1) / 100.0
+  }
+}
+
+test "the summary has a line for each case, and each report follows under its name" {
+  verdicts = [
+    judge(section_of(slope + clay + "grid 3"), Case { name: "dry", required: 1.5 }),
+    judge(section_of(slope + clay + "grid 3\nwater 0,4 60,4"), Case { name: "wet", required: 2 }),
+    judge(section_of(slope + clay + "min-depth 1000"), Case { name: "deep", required: 1 }),
+  ]
+  expect case_summary(verdicts) == """
+    dry: 1.61, required 1.50, passes
+    wet: 1.26, required 2.00, FAILS, 1 warning
+    deep: no circle solved
+    Governing case: deep
+
+    """
+
+  wet = write(verdicts[1].section, verdicts[1].tally) else panic("a circle is solved")
+  expect case_reports(verdicts[1..]) == "\nCase wet\n{wet}\nCase deep\n{counts(verdicts[2].tally)}"
 }

@@ -1,0 +1,15 @@
+// A section, and the design cases in which it has to hold.
+import ./outline { Outline }
+import ./section { Load, Section }
+
+// A factor of safety that a case has to reach.
+pub type Required = Decimal(2) where 0.1 <= it <= 10
+
+// What one case changes in the section that all of them share.
+pub data Case { name: Text, required: Required, water: Outline? = none, loads: List<Load> = [] }
+
+pub data Design { section: Section, cases: List<Case> }
+
+pub fn Case.applied_to(self, section: Section) -> Section {
+  Section { ..section, water: @water else section.water, loads: section.loads + @loads }
+}
