@@ -2,8 +2,10 @@
 import ./outline { Outline }
 import ./section { Load, Section }
 
+pub type Hundredths = Decimal(2)
+
 // A factor of safety that a case has to reach.
-pub type Required = Decimal(2) where 0.1 <= it <= 10
+pub type Required = Hundredths where 0.1 <= it <= 10
 
 // What one case changes in the section that all of them share.
 pub data Case { name: Text, required: Required, water: Outline? = none, loads: List<Load> = [] }

@@ -1,48 +1,88 @@
-// slope FILE
+// slope [--summary] FILE
 //
-// Reads a cross-section, searches it for the weakest slip circle, and prints a report.
+// Reads a cross-section, searches it for the weakest slip circle, and prints a report. If the file
+// has design cases, it does that for each, and says whether they pass.
 import cli
 import io
 import system
+import ./design { Design }
 import ./parser
 import ./report
 import ./search { search }
+import ./section { Section }
 import ./trial
+import ./verdict { judge }
 
 // Finds the weakest circular slip through a layered slope, by Bishop's method.
 data Options {
   file: cli.FileOrDash,  // the section file, or - for standard input
+  summary: Bool,         // print only the summary of the design cases
 }
 
 Options is cli.Cli { file as "FILE" }
 
-table Exit    | code: u8 {
-  refused     | 1
-  unreadable  | 2
-  output_lost | 3
-  none_solved | 4
+table Exit       | code: u8 {
+  refused        | 1
+  unreadable     | 2
+  wrong_argument | 2
+  output_lost    | 3
+  none_solved    | 4
+  case_fails     | 5
 }
 
 data Failure { exit: Exit, message: Text }
 
-fn run(file: cli.FileOrDash) {
-  // All that's printed is the report on one search, of the section that was read. If no circle was
-  // solved it's the counts, and the run fails.
-  claim search.search.calls.size <= 1
+fn print(output: Str) {
+  io.with_stdout(printer => printer(output)) catch e {
+    fail Failure { exit: :output_lost, message: "the output is incomplete: {e.text()}" }
+  }
+}
+
+fn check_section(section: Section) {
+  tally = search(section)
+  print(report.write(section, tally) else report.counts(tally))
+  if tally.weakest is none {
+    fail Failure { exit: :none_solved, message: "no circle was solved, so there's no factor" }
+  }
+}
+
+fn check_cases(design: Design, summary_only: Bool) {
+  verdicts = design.cases.map(case => judge(design.section, case))
+  summary = report.case_summary(verdicts)
+  print(if summary_only { summary } else { summary + report.case_reports(verdicts) })
+  if verdicts.any(verdict => verdict.is_unsolved()) {
+    fail Failure { exit: :none_solved, message: "a case has no solved circle, and so no factor" }
+  }
+
+  if not verdicts.all(verdict => verdict.passes()) {
+    fail Failure { exit: :case_fails, message: "a case is below its required factor" }
+  }
+}
+
+spec fn has_read_cases() -> Bool {
+  any parser.parse(_) returned design { not design.cases.is_empty() }
+}
+
+fn run(options: Options) {
+  // Without cases, all that's printed is the report on one search, of the section that was read. If
+  // no circle was solved it's the counts, and the run fails.
+  claim has_read_cases() or search.search.calls.size <= 1
   claim before search(section) {
     any io.Reader.read_all(_, _) returned input {
-      any parser.parse(given) returned parsed { given == input and identical(parsed, section) }
+      any parser.parse(given) returned design {
+        given == input and if design.cases.is_empty() { identical(design.section, section) }
+      }
     }
   }
 
   claim if succeeds {
-    any search(section) returned tally {
+    has_read_cases() or any search(section) returned tally {
       report.write(section, tally) is some(text) and io.printed() == text
     }
   }
 
   claim if fails Failure { exit: :none_solved, .. } {
-    any search(_) returned tally {
+    has_read_cases() or any search(_) returned tally {
       tally.weakest is none and io.printed() == report.counts(tally)
     }
   }
@@ -50,23 +90,21 @@ fn run(file: cli.FileOrDash) {
   // A file that the parser refuses is refused, and nothing is printed.
   claim if parser.parse failed _ { fails Failure { exit: :refused, .. } and io.printed() == "" }
 
-  input = io.reader_or_stdin(file.path()).read_all() catch e {
+  input = io.reader_or_stdin(options.file.path()).read_all() catch e {
     fail Failure { exit: :unreadable, message: "{e}" }
   }
 
-  section = parser.parse(input) catch e {
+  design = parser.parse(input) catch e {
     place = if e.line is some(line) { "line {line}: " } else { "" }
     fail Failure { exit: :refused, message: place + e.message }
   }
 
-  tally = search(section)
-  output = report.write(section, tally) else report.counts(tally)
-  io.with_stdout(printer => printer(output)) catch e {
-    fail Failure { exit: :output_lost, message: "the output is incomplete: {e.text()}" }
-  }
-
-  if tally.weakest is none {
-    fail Failure { exit: :none_solved, message: "no circle was solved, so there's no factor" }
+  if not design.cases.is_empty() {
+    check_cases(design, options.summary)
+  } else if options.summary {
+    fail Failure { exit: :wrong_argument, message: "--summary needs a file with cases" }
+  } else {
+    check_section(design.section)
   }
 }
 
@@ -81,7 +119,7 @@ fn main() -> u8 {
   claim never uses trial.analyse except [search]
 
   options = cli.read<Options>("slope") catch e { return cli.report(e) }
-  run(options.file) catch failure {
+  run(options) catch failure {
     return io.report(failure.exit.code, "slope: {system.unquoted_line(failure.message)}")
   }
 

@@ -61,3 +61,39 @@ test "a reader that goes away ends the tool with 141" with scenarios {
     expect process.wait_for_exit(1m) == 141
   })
 }
+
+test "the summary comes first, and each case's report is that of a file with just its lines"
+    with scenarios {
+  with_tool(() => {
+    (dry, wet) = ("load 5 from 0 to 9\n", "water 0,4 60,4\n")
+    input = "{slope}case dry required 1.5\n{dry}case wet required 1.2\n{wet}"
+    summary = "dry: 1.61, required 1.50, passes\nwet: 1.26, required 1.20, passes, 1 warning\n"
+      + "Governing case: wet\n"
+    expect run_command("--summary -", input: input) == CommandResult { stdout: summary }
+    expect run_command("-", input: input) == CommandResult {
+      stdout: summary
+        + "\nCase dry\n{run_command("-", input: slope + dry).stdout}"
+        + "\nCase wet\n{run_command("-", input: slope + wet).stdout}",
+    }
+  })
+}
+
+test "a case that fails exits with 5, unless another has no solved circle" with scenarios {
+  with_tool(() => {
+    failing = "ground 0,0 60,0\n{soil}case loaded required 10\nload 200 from 20 to 30\n"
+    result = run_command("-", input: failing)
+    expect result.exit_code == 5 and result.stdout.contains("FAILS")
+    expect result.stderr == "slope: a case is below its required factor\n"
+
+    unsolved = run_command("-", input: failing + "case bare required 1")
+    expect unsolved.exit_code == 4 and unsolved.stdout.contains("\nCase bare\nCircles tried: ")
+    expect unsolved.stderr == "slope: a case has no solved circle, and so no factor\n"
+  })
+}
+
+test "a summary of a file without cases is a wrong argument" with scenarios {
+  with_tool(() => {
+    expect run_command("--summary in")
+      == CommandResult { exit_code: 2, stderr: "slope: --summary needs a file with cases\n" }
+  })
+}

@@ -1,6 +1,7 @@
 // Reads a section file. README.md describes the format.
-part parser_terms
+part parser_cases, parser_terms
 
+import ./design { Case, Design }
 import ./ground { Ground }
 import ./outline { Outline, metres, stays_below }
 import ./section { Load, Section, Settings, Span }
@@ -138,17 +139,20 @@ fn Extent.mismatch(self, ground: Span) -> Str? {
 
 fn missing(what: Str) -> Refusal { Refusal { line: none, message: "there's no {what}" } }
 
-fn Draft.finish(self) -> Section {
-  if @awaiting_base is some(soil) { fail missing("base for layer {soil.name}") }
-  ground = @ground else fail missing("ground")
-  if @strata.layers.is_empty() { fail missing("layer") }
-
+fn Draft.check_extents(self, ground: Outline) {
   whole = span_of(ground)
   for (line, extent) in @extents {
     if extent.mismatch(whole) is some(rule) {
       fail Refusal { line, message: "this {rule} the ground, from x = {whole.low} to {whole.high}" }
     }
   }
+}
+
+fn Draft.finish(self) -> Section {
+  if @awaiting_base is some(soil) { fail missing("base for layer {soil.name}") }
+  ground = @ground else fail missing("ground")
+  if @strata.layers.is_empty() { fail missing("layer") }
+  @check_extents(ground)
 
   Section {
     ground: Ground(ground),
@@ -175,9 +179,16 @@ fn has_stray_break(line: Str) -> Bool {
   line.trim().chars.any(c => c is '\r' | '\u{b}' | '\u{c}' | '\u{85}' | '\u{2028}' | '\u{2029}')
 }
 
-fn read_rows(rows: [Row]) -> Section {
-  claim if succeeds { gives_layers(rows, rows.size, result.strata.layers, none) }
-  claim if succeeds { skips_nothing(rows, result) }
+// Reads the rows before the first case.
+fn read_rows(rows: [Row]) -> Draft {
+  claim if succeeds {
+    gives_layers(rows, rows.size, result.strata.layers, result.awaiting_base)
+  }
+
+  claim if succeeds {
+    skips_nothing(rows, result.ground, result.water, result.loads)
+  }
+
   claim if has_crossing(rows) { fails }
   claim if fails and Strata.add failed _ { has_crossing(rows) }
 
@@ -207,20 +218,27 @@ fn read_rows(rows: [Row]) -> Section {
     }
   }
 
-  draft.finish()
+  draft
 }
 
-pub fn parse(input: [u8]) -> Section {
+pub fn parse(input: [u8]) -> Design {
   // Every layer in the file is in the section, in order and with its own base, and no other is.
   claim if succeeds {
     input.utf8() is some(text)
-      and gives_layers(rows_of(text), rows_of(text).size, result.strata.layers, none)
+      and gives_layers(rows_of(text), rows_of(text).size, result.section.strata.layers, none)
   }
 
-  // Every line has a known keyword. The ground and the water are the file's, and each load is
-  // counted.
+  // Every line before the first case has a known keyword. The ground and the water are those
+  // lines', and each load is counted.
   claim if succeeds {
-    input.utf8() is some(text) and skips_nothing(rows_of(text), result)
+    section = result.section
+    input.utf8() is some(text)
+      and skips_nothing(
+        rows_of(text)[..next_case(rows_of(text), 0)],
+        section.ground.outline,
+        section.water,
+        section.loads,
+      )
   }
 
   // A file in which any two bases cross is refused, and no other is refused for that reason.
@@ -234,5 +252,8 @@ pub fn parse(input: [u8]) -> Section {
     fail Refusal { line: index + 1, message: "this has a line break that isn't LF or CR LF" }
   }
 
-  read_rows(rows_of(text))
+  rows = rows_of(text)
+  common = read_rows(rows[..next_case(rows, 0)])
+  cases = read_cases(common, rows)
+  Design { section: common.finish(), cases }
 }

@@ -31,7 +31,7 @@ test "every part of the format is read" {
     slices 12
     grid 8
     iterations 50
-    """)
+    """).section
   expect section.ground.outline.vertices.size == 5
   expect section.water?.height_at(31.0) == 1.5
   expect section.firm_base().height_at(3.0) == -5.0
@@ -87,7 +87,7 @@ test "a file is refused at the first base that crosses, and otherwise has every 
     return
   }
 
-  layers = parse(text).strata.layers
+  layers = parse(text).section.strata.layers
   expect layers.map(layer => layer.soil.name) == List.filled_by(bases.size, n => "soil{n}")
   for n, layer in layers {
     expect [0, 1, 2].all(x => 2.0 * layer.base.height_at(F64(x)) == F64(doubled_heights[n][x]))
@@ -166,7 +166,7 @@ test "however its lines end, a file is refused or has every load" (lines: List<L
     text.add(line.ending.text)
   }
 
-  section = parse(text) catch _ {
+  section = parse(text).section catch _ {
     expect lines.any(line => not line.ending.is_usual)
     return
   }
@@ -217,7 +217,7 @@ test "a number is accepted at each of its limits, and refused just past it" {
 }
 
 test "settings that are left out have the defaults in README.md" {
-  expect parse(plain).settings == Settings {
+  expect parse(plain).section.settings == Settings {
     left_end: none,
     right_end: none,
     min_depth: 0.5,
@@ -225,4 +225,72 @@ test "settings that are left out have the defaults in README.md" {
     grid: 30,
     iterations: 100,
   }
+}
+
+test "a case runs to the next, and holds only its own lines" {
+  design = parse(
+    plain + """
+      water 0,1 30,1
+      load 5 from 0 to 1
+      case flood required 1.3  # A comment
+
+      load 7 from 0 to 2
+      water 0,8 30,8
+      load 9 from 0 to 3
+      case long-term required 10
+      case case required 0.1
+      water 0,2 30,2
+      """
+  )
+  expect design.section.water?.height_at(0.0) == 1.0 and design.section.loads.size == 1
+  expect design.cases.map(case => "{case.name} {case.required}")
+    == ["flood 1.30", "long-term 10.00", "case 0.10"]
+  expect design.cases.map(case => case.water?.height_at(0.0)) == [some(8.0), none, some(2.0)]
+  expect design.cases.map(case => case.loads.map(load => load.pressure)) == [[7.0, 9.0], [], []]
+}
+
+test "a mistake in a case refuses the file, and names its line" {
+  (line, message) = each(
+    ("case a required 2", "case a is given twice"),
+    ("case", "expected 'case NAME required N'"),
+    ("case long term required 1.5", "expected 'case NAME required N'"),
+    ("case c 1.5", "expected 'case NAME required N'"),
+    ("case \u{1b}[2J required 1", "the case's name has a control character"),
+    ("water 0,2 30,2", "water is given twice"),
+    ("load 5 from 25 to 31", "this has to be on the ground, from x = 0 to 30"),
+    ("load 5 1 3", "expected 'load PRESSURE from X to X'"),
+  )
+  before = plain + "case a required 1\ncase b required 1\nwater 0,1 30,1\n\n"
+  expect refusal("{before}{line}\ncase z required 1") == "8: {message}"
+  expect refusal(plain + "case a required 1\nwater 0,1 29,1")
+    == "5: this has to span the ground, from x = 0 to 30"
+}
+
+test "a required factor is from 0.1 to 10, with two decimals at most" {
+  word = each("0.09", "10.01", "1.305", "-1", "nan", "1,5")
+  expect refusal(plain + "case a required {word}")
+    == "4: required has to be a number from 0.1 to 10 with two decimals at most, not '{word}'"
+}
+
+test "a line that all cases have to share is refused inside one" {
+  keyword = each(
+    "ground",
+    "layer",
+    "base",
+    "left-end",
+    "right-end",
+    "min-depth",
+    "slices",
+    "grid",
+    "iterations",
+    "watter",
+  )
+  message = refusal(plain + "case a required 1\n{keyword} 20")
+  expect message.starts_with("5: a case can only hold ") and message.ends_with(", not '{keyword}'")
+}
+
+test "a case that begins too early is refused at a line, and not for what's then missing" {
+  expect refusal("case a required 1\n" + plain).starts_with("2: a case can only hold ")
+  expect refusal(plain.replace("base", "case a required 1\nbase"))
+    == "3: expected the base of layer clay"
 }

@@ -65,9 +65,9 @@ spec fn gives_outline(rows: [Row], end: Int, keyword: Str, line: Outline?) -> Bo
     }
 }
 
-spec fn skips_nothing(rows: [Row], section: Section) -> Bool {
+spec fn skips_nothing(rows: [Row], ground: Outline?, water: Outline?, loads: [Load]) -> Bool {
   (every row in rows { is_blank_or_known(row) })
-    and gives_outline(rows, rows.size, "ground", section.ground.outline)
-    and gives_outline(rows, rows.size, "water", section.water)
-    and times(rows, "load") == section.loads.size
+    and gives_outline(rows, rows.size, "ground", ground)
+    and gives_outline(rows, rows.size, "water", water)
+    and times(rows, "load") == loads.size
 }

@@ -20,7 +20,7 @@ pub fn layer(name: Str, base: [(F64, F64)]) -> Layer {
 }
 
 pub fn section_of(text: Str) -> Section {
-  parser.parse(text) catch e { panic("{e.message}") }
+  parser.parse(text).section catch e { panic("{e.message}") }
 }
 
 // A cut through three soils, with a water table and a load.

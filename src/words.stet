@@ -1,4 +1,5 @@
 // Reads the values on one line of a section file.
+import ./design { Hundredths, Required }
 import ./outline { Millimetres, Outline, Vertex, max_metres, metres, millimetres }
 import ./section { Span }
 import ./strata { Soil }
@@ -55,6 +56,25 @@ pub fn outline(words: [Str]) -> Outline {
   }
 }
 
+fn check_name(owner: Str, name: Str) {
+  if name.chars.any(c => c.is_unsafe_to_print()) {
+    fail Mistake { message: "the {owner}'s name has a control character" }
+  }
+}
+
+// Reads a name and a factor, as in "flood required 1.3".
+pub fn case_heading(words: [Str]) -> (Text, Required) {
+  [name, "required", word] = words else fail Mistake { message: "expected 'case NAME required N'" }
+  check_name("case", name)
+  if Hundredths.read(word) is some(value) and Required.of(value) is some(factor) {
+    return (name, factor)
+  }
+
+  fail Mistake {
+    message: "required has to be a number from 0.1 to 10 with two decimals at most, not '{word}'",
+  }
+}
+
 table Property | low: F64 | high: F64 {
   weight       | 0.01     | 1000.0
   saturated    | 0.01     | 1000.0
@@ -69,9 +89,7 @@ pub fn soil(words: [Str]) -> Soil {
   }
 
   name = words[0]
-  if name.chars.any(c => c.is_unsafe_to_print()) {
-    fail Mistake { message: "the layer's name has a control character" }
-  }
+  check_name("layer", name)
 
   var values = Map<Property, F64>()
   for pair in words[1..].chunks(2) {

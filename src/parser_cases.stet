@@ -1,0 +1,61 @@
+// Reads the design cases, which follow the part of the file that they share.
+part of parser
+
+// Returns the position of the first `case` row at or after `from`, or else the end.
+fn next_case(rows: [Row], from: Size) -> Size {
+  require from <= rows.size
+
+  later = rows[from..]
+  from + (later.find_where(row => row.first() == "case") else later.size)
+}
+
+// The draft gathers the case's own water and loads, which are written just as the shared ones are.
+type CaseDraft { own: Draft = Draft {} }
+
+fn CaseDraft.read_line(edit self, line: Int, keyword: Str, values: [Str]) {
+  match keyword {
+    "water" | "load" => @own.read_line(line, keyword, values)
+    else => fail Mistake { message: "a case can only hold water and load, not '{keyword}'" }
+  }
+}
+
+// The rows run from a `case` row, which is on the given line, up to the next.
+fn read_case(common: Draft, rows: [Row], line: Int) -> Case {
+  (name, required) = words.case_heading(rows[0][1..]) catch mistake {
+    fail Refusal { line, message: mistake.message }
+  }
+
+  var draft = CaseDraft {}
+  for index in 1..rows.size {
+    row = rows[index]
+    keyword = row.first() else continue
+    draft.read_line(line + index, keyword, row[1..]) catch mistake {
+      fail Refusal { line: line + index, message: mistake.message }
+    }
+  }
+
+  // A file with no ground is refused later, unless a line of some case is to blame.
+  if common.ground is some(ground) { draft.own.check_extents(ground) }
+  Case { name, required, water: draft.own.water, loads: draft.own.loads }
+}
+
+fn read_cases(common: Draft, rows: [Row]) -> List<Case> {
+  var cases = List<Case>(), names = Set<Text>()
+  for index, row in rows {
+    if row.first() != "case" { continue }
+    line = index + 1
+    if common.awaiting_base is some(soil) {
+      fail Refusal { line, message: "expected the base of layer {soil.name}" }
+    }
+
+    if row.get(1) is some(name) and names.has(name) {
+      fail Refusal { line, message: "case {name} is given twice" }
+    }
+
+    case = read_case(common, rows[index..next_case(rows, index + 1)], line)
+    names.add(case.name)
+    cases.push(case)
+  }
+
+  cases
+}
