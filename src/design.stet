@@ -8,10 +8,21 @@ pub type Hundredths = Decimal(2)
 pub type Required = Hundredths where 0.1 <= it <= 10
 
 // What one case changes in the section that all of them share.
-pub data Case { name: Text, required: Required, water: Outline? = none, loads: List<Load> = [] }
+pub data Case {
+  name: Text,
+  required: Required,
+  water: Outline? = none,
+  loads: List<Load> = [],
+  is_undrained: Bool = false,
+}
 
 pub data Design { section: Section, cases: List<Case> }
 
 pub fn Case.applied_to(self, section: Section) -> Section {
-  Section { ..section, water: @water else section.water, loads: section.loads + @loads }
+  Section {
+    ..section,
+    strata: if @is_undrained { section.strata.undrained() } else { section.strata },
+    water: @water else section.water,
+    loads: section.loads + @loads,
+  }
 }

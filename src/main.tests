@@ -97,3 +97,32 @@ test "a summary of a file without cases is a wrong argument" with scenarios {
       == CommandResult { exit_code: 2, stderr: "slope: --summary needs a file with cases\n" }
   })
 }
+
+fn expect_summary(input: Str, exit_code: u8, summary: Str) {
+  with_tool(() => {
+    result = run_command("--summary -", input: input)
+    expect result.stdout == "{summary}\n" and result.exit_code == exit_code
+  })
+}
+
+test "of two cases that tie, the first governs" with scenarios {
+  expect_summary(
+    """
+      ground 0,10 30,10 50,0 80,0
+      layer clay weight 20 cohesion 12 friction 25 undrained 37
+      base 0,-4 80,-4
+      case drained required 1.5
+      case first required 1.18
+      undrained
+      case second required 1.18
+      undrained
+      """,
+    0,
+    """
+      drained: 1.71, required 1.50, passes
+      first: 1.18, required 1.18, passes, 1 warning
+      second: 1.18, required 1.18, passes, 1 warning
+      Governing case: first
+      """,
+  )
+}

@@ -68,11 +68,7 @@ fn Draft.read_line(edit self, line: Int, keyword: Str, values: [Str]) {
     fail Mistake { message: "expected the base of layer {soil.name}" }
   }
 
-  if keyword is not ("layer" | "base" | "load") and @keywords_seen.has(keyword) {
-    fail Mistake { message: "{keyword} is given twice" }
-  }
-
-  @keywords_seen.add(keyword)
+  if keyword is not ("layer" | "base" | "load") { @note_once(keyword) }
   match keyword {
     "ground" => @ground = words.outline(values)
     "layer" => @awaiting_base = words.soil(values)
@@ -85,8 +81,14 @@ fn Draft.read_line(edit self, line: Int, keyword: Str, values: [Str]) {
     "slices" => @settings.slices = words.whole_number(keyword, only(values), 10, 1000)
     "grid" => @settings.grid = words.whole_number(keyword, only(values), 2, 1000)
     "iterations" => @settings.iterations = words.whole_number(keyword, only(values), 1, 1000)
+    "undrained" => fail Mistake { message: "{keyword} has to be in a case" }
     else => fail Mistake { message: "unknown keyword '{keyword}'" }
   }
+}
+
+fn Draft.note_once(edit self, keyword: Str) {
+  if @keywords_seen.has(keyword) { fail Mistake { message: "{keyword} is given twice" } }
+  @keywords_seen.add(keyword)
 }
 
 fn only(values: [Str]) -> Str {

@@ -131,7 +131,7 @@ test "a line that can't be understood is refused" {
     ),
     ("layer a weight 1 cohesion 1", "the layer has no friction"),
     ("layer a weight 1 weight 2", "weight is given twice"),
-    ("layer a phi 30", "expected weight, saturated, cohesion or friction, not 'phi'"),
+    ("layer a phi 30", "expected weight, saturated, cohesion, friction or undrained, not 'phi'"),
     ("layer a friction 90", "friction has to be a number from 0 to 89, not '90'"),
     ("layer a weight 19 saturated 9", "saturated can't be less than weight"),
     ("layer \u{1b}[2J weight 1", "the layer's name has a control character"),
@@ -207,6 +207,7 @@ test "a number is accepted at each of its limits, and refused just past it" {
       ["0.009", "1000.1"],
     ),
     ("layer a weight 1 cohesion N friction 1", ["0", "1e6"], ["-0.1", "1000000.1"]),
+    ("layer a weight 1 cohesion 1 friction 1 undrained N", ["0", "1e6"], ["-0.1", "1000000.1"]),
     ("layer a weight 1 cohesion 1 friction N", ["0", "89"], ["-0.1", "89.1"]),
   )
   text = plain + line + if line.starts_with("layer") { "\nbase 0,-9 30,-9" } else { "" }
@@ -293,4 +294,25 @@ test "a case that begins too early is refused at a line, and not for what's then
   expect refusal("case a required 1\n" + plain).starts_with("2: a case can only hold ")
   expect refusal(plain.replace("base", "case a required 1\nbase"))
     == "3: expected the base of layer clay"
+}
+
+const two_soils =
+  plain + "layer mud undrained 30 weight 17 cohesion 2 friction 20\nbase 0,-9 30,-9\n"
+
+test "undrained changes only the layers that have such a strength, and only in its own case" {
+  design = parse(two_soils + "case digging required 1\nundrained\ncase later required 1")
+  strengths = design.cases.map(case => {
+    case.applied_to(design.section).strata.layers
+      .map(each => (each.soil.cohesion, each.soil.friction))
+  })
+
+  expect strengths == [[(12.0, 22.0), (30.0, 0.0)], [(12.0, 22.0), (2.0, 20.0)]]
+}
+
+test "undrained is given once, by itself, in a case, and for a layer that has such a strength" {
+  case = "case a required 1\n"
+  expect refusal(two_soils + "undrained") == "6: undrained has to be in a case"
+  expect refusal(two_soils + case + "undrained 30") == "7: expected nothing after undrained"
+  expect refusal(two_soils + case + "undrained\nundrained") == "8: undrained is given twice"
+  expect refusal(plain + case + "undrained") == "5: no layer has an undrained strength"
 }

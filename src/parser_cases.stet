@@ -10,13 +10,28 @@ fn next_case(rows: [Row], from: Size) -> Size {
 }
 
 // The draft gathers the case's own water and loads, which are written just as the shared ones are.
-type CaseDraft { own: Draft = Draft {} }
+type CaseDraft { own: Draft = Draft {}, is_undrained: Bool = false }
 
-fn CaseDraft.read_line(edit self, line: Int, keyword: Str, values: [Str]) {
+fn CaseDraft.read_line(edit self, common: Draft, line: Int, keyword: Str, values: [Str]) {
   match keyword {
     "water" | "load" => @own.read_line(line, keyword, values)
-    else => fail Mistake { message: "a case can only hold water and load, not '{keyword}'" }
+    "undrained" => {
+      @read_switch(keyword, values)
+      if common.strata.layers.all(layer => layer.soil.undrained_strength is none) {
+        fail Mistake { message: "no layer has an undrained strength" }
+      }
+
+      @is_undrained = true
+    }
+    else => fail Mistake {
+      message: "a case can only hold water, load and undrained, not '{keyword}'",
+    }
   }
+}
+
+fn CaseDraft.read_switch(edit self, keyword: Str, values: [Str]) {
+  @own.note_once(keyword)
+  if not values.is_empty() { fail Mistake { message: "expected nothing after {keyword}" } }
 }
 
 // The rows run from a `case` row, which is on the given line, up to the next.
@@ -29,14 +44,20 @@ fn read_case(common: Draft, rows: [Row], line: Int) -> Case {
   for index in 1..rows.size {
     row = rows[index]
     keyword = row.first() else continue
-    draft.read_line(line + index, keyword, row[1..]) catch mistake {
+    draft.read_line(common, line + index, keyword, row[1..]) catch mistake {
       fail Refusal { line: line + index, message: mistake.message }
     }
   }
 
   // A file with no ground is refused later, unless a line of some case is to blame.
   if common.ground is some(ground) { draft.own.check_extents(ground) }
-  Case { name, required, water: draft.own.water, loads: draft.own.loads }
+  Case {
+    name,
+    required,
+    water: draft.own.water,
+    loads: draft.own.loads,
+    is_undrained: draft.is_undrained,
+  }
 }
 
 fn read_cases(common: Draft, rows: [Row]) -> List<Case> {

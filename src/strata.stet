@@ -3,10 +3,16 @@ import ./outline { Millimetres, Outline, stays_below }
 
 pub data Soil {
   name: Text,
-  weight: F64,            // kN/m3, above the water table
-  saturated_weight: F64,  // kN/m3, below it
-  cohesion: F64,          // kPa
-  friction: F64,          // degrees
+  weight: F64,                      // kN/m3, above the water table
+  saturated_weight: F64,            // kN/m3, below it
+  cohesion: F64,                    // kPa
+  friction: F64,                    // degrees
+  undrained_strength: F64? = none,  // kPa
+}
+
+fn Soil.undrained(self) -> Soil {
+  strength = @undrained_strength else return self
+  Soil { ..self, cohesion: strength, friction: 0.0 }
 }
 
 // A layer fills the space between its base and the base above it, wherever that's underground.
@@ -36,4 +42,9 @@ pub fn Strata.add(edit self, take layer: Layer) {
   }
 
   @layers.push(layer)
+}
+
+// The same layers just after digging, before any that has an undrained strength can drain.
+pub fn Strata.undrained(self) -> Strata {
+  Strata { layers: @layers.map(layer => Layer { soil: layer.soil.undrained(), base: layer.base }) }
 }

@@ -80,6 +80,7 @@ table Property | low: F64 | high: F64 {
   saturated    | 0.01     | 1000.0
   cohesion     | 0.0      | 1e6
   friction     | 0.0      | 89.0
+  undrained    | 0.0      | 1e6
 }
 
 // Reads a name and its properties, as in "clay weight 19 cohesion 12 friction 22".
@@ -94,7 +95,7 @@ pub fn soil(words: [Str]) -> Soil {
   var values = Map<Property, F64>()
   for pair in words[1..].chunks(2) {
     property = Property.from_name(pair[0]) else fail Mistake {
-      message: "expected weight, saturated, cohesion or friction, not '{pair[0]}'",
+      message: "expected weight, saturated, cohesion, friction or undrained, not '{pair[0]}'",
     }
 
     if values.has(property) { fail Mistake { message: "{property.name} is given twice" } }
@@ -113,6 +114,7 @@ pub fn soil(words: [Str]) -> Soil {
     saturated_weight,
     cohesion: required(values, :cohesion),
     friction: required(values, :friction),
+    undrained_strength: values.get(:undrained),
   }
 }
 
