@@ -5,6 +5,14 @@
 
 pub type Factor = F64 where 0.0 <= it <= F64.max_value()
 
+// A horizontal force, in kN. It's positive in the direction of the slide.
+pub data Push {
+  force: F64 = 0.0,
+  drive: F64 = 0.0,  // its moment about the circle's centre, over the radius
+}
+
+pub fn Push.reversed(self) -> Push { Push { force: -@force, drive: -@drive } }
+
 pub data Slice {
   x: F64,       // the middle, in m
   width: F64,   // m
@@ -18,12 +26,20 @@ pub data Slice {
   pore_pressure: F64,  // kPa
   cohesion: F64,       // kPa
   tan_friction: F64,
+  quake: Push = Push {},
 }
 
 // How closely the two sides of Bishop's equation have to agree, as a share of their size.
 const tolerance = 1e-9
 
-pub fn Slice.driving(self) -> F64 { (@weight + @load) * @sin_alpha }
+// What drives the slice when there's no earthquake.
+pub fn Slice.turning(self) -> F64 { (@weight + @load) * @sin_alpha }
+
+pub fn Slice.driving(self) -> F64 { @turning() + @quake.drive }
+
+// Sets the slice for a slide the other way. An earthquake then pushes the other way too, so it
+// drives just as much.
+pub fn Slice.reverse(edit self) { @sin_alpha = -@sin_alpha }
 
 // Water that would lift a slice takes away all of its friction, but can't take any more.
 fn Slice.strength(self) -> F64 {

@@ -14,6 +14,7 @@ pub data Case {
   water: Outline? = none,
   loads: List<Load> = [],
   is_undrained: Bool = false,
+  quake: F64? = none,
 }
 
 pub data Design { section: Section, cases: List<Case> }
@@ -24,5 +25,6 @@ pub fn Case.applied_to(self, section: Section) -> Section {
     strata: if @is_undrained { section.strata.undrained() } else { section.strata },
     water: @water else section.water,
     loads: section.loads + @loads,
+    quake: @quake,
   }
 }

@@ -126,3 +126,22 @@ test "of two cases that tie, the first governs" with scenarios {
       """,
   )
 }
+
+test "an earthquake drives circles under level ground" with scenarios {
+  expect_summary(
+    """
+      ground 0,0 40,0
+      layer clay weight 20 cohesion 26 friction 0
+      base 0,-5 40,-5
+      case shaken required 2
+      quake 0.25
+      case still required 1.5
+      """,
+    4,
+    """
+      shaken: 1.72, required 2.00, FAILS, 3 warnings
+      still: no circle solved
+      Governing case: still
+      """,
+  )
+}

@@ -14,7 +14,7 @@ pub fn height(line: Outline, x: F64) -> F64 {
   panic("x is on the line")
 }
 
-data Strip { alpha: F64, vertical: F64, uplift: F64, cohesion: F64, tan_phi: F64 }
+data Strip { alpha: F64, vertical: F64, uplift: F64, cohesion: F64, tan_phi: F64, shaking: F64 }
 
 // The circle has its centre at (cx, cy), and is used from x = left to x = right. Returns none if it
 // isn't between the ground and the firm base all the way.
@@ -44,12 +44,19 @@ pub fn factor(
     soil = (try layers.first_where(layer => height(layer.base, x) <= y + 1e-5)).soil
     water = if section.water is some(table) { min(height(table, x), surface) } else { y }
 
-    var pressure = 0.0
+    var pressure = 0.0, shaking = 0.0
     for n, layer in layers {
       top = if n == 0 { surface } else { min(surface, height(layers[n - 1].base, x)) }
       bottom = max(y, height(layer.base, x))
-      pressure += layer.soil.weight * max(top - max(bottom, water), 0.0)
-      pressure += layer.soil.saturated_weight * max(min(top, water) - bottom, 0.0)
+      for (unit_weight, low, high) in [
+        (layer.soil.weight, max(bottom, water), top),
+        (layer.soil.saturated_weight, bottom, min(top, water)),
+      ] {
+        if high <= low { continue }
+        pressure += unit_weight * (high - low)
+        shaking += (section.quake else 0.0) * unit_weight
+          * ((cy - low).powi(2) - (cy - high).powi(2)) / 2.0
+      }
     }
 
     for load in section.loads {
@@ -62,10 +69,21 @@ pub fn factor(
       uplift: 9.81 * max(water - y, 0.0) * width,
       cohesion: soil.cohesion * width,
       tan_phi: soil.friction.to_radians().tan(),
+      shaking: shaking * width / radius,
     })
   }
 
-  driving = strips.sum(strip => strip.vertical * strip.alpha.sin())
+  turning = strips.sum(strip => strip.vertical * strip.alpha.sin())
+  shaking = strips.sum(strip => strip.shaking).abs()
+  if shaking > 0.0
+      and turning.abs() < 1e-3 * strips.sum(strip => (strip.vertical * strip.alpha.sin()).abs()) {
+    return min(iterate(strips, turning + shaking), iterate(strips, turning - shaking))
+  }
+
+  iterate(strips, turning + turning.sign() * shaking)
+}
+
+fn iterate(strips: [Strip], driving: F64) -> F64 {
   var guess = 10.0
   for _ in 0..40 {
     guess = strips.sum(strip => {

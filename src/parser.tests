@@ -316,3 +316,15 @@ test "undrained is given once, by itself, in a case, and for a layer that has su
   expect refusal(two_soils + case + "undrained\nundrained") == "8: undrained is given twice"
   expect refusal(plain + case + "undrained") == "5: no layer has an undrained strength"
 }
+
+test "quake is given once, in a case, with a number from 0 to 1" {
+  case = plain + "case a required 1\n"
+  expect parse(case + "quake 0\ncase b required 1\ncase c required 1\nquake 1").cases
+      .map(each => each.quake)
+    == [some(0.0), none, some(1.0)]
+  expect refusal(plain + "quake 0.1") == "4: quake has to be in a case"
+  expect refusal(case + "quake") == "5: expected one number"
+  expect refusal(case + "quake 0\nquake 0.1") == "6: quake is given twice"
+  word = each("-0.01", "1.01", "nan")
+  expect refusal(case + "quake {word}") == "5: quake has to be a number from 0 to 1, not '{word}'"
+}

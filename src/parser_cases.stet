@@ -10,7 +10,7 @@ fn next_case(rows: [Row], from: Size) -> Size {
 }
 
 // The draft gathers the case's own water and loads, which are written just as the shared ones are.
-type CaseDraft { own: Draft = Draft {}, is_undrained: Bool = false }
+type CaseDraft { own: Draft = Draft {}, is_undrained: Bool = false, quake: F64? = none }
 
 fn CaseDraft.read_line(edit self, common: Draft, line: Int, keyword: Str, values: [Str]) {
   match keyword {
@@ -23,8 +23,12 @@ fn CaseDraft.read_line(edit self, common: Draft, line: Int, keyword: Str, values
 
       @is_undrained = true
     }
+    "quake" => {
+      @own.note_once(keyword)
+      @quake = words.number(keyword, only(values), 0.0, 1.0)
+    }
     else => fail Mistake {
-      message: "a case can only hold water, load and undrained, not '{keyword}'",
+      message: "a case can only hold water, load, undrained and quake, not '{keyword}'",
     }
   }
 }
@@ -57,6 +61,7 @@ fn read_case(common: Draft, rows: [Row], line: Int) -> Case {
     water: draft.own.water,
     loads: draft.own.loads,
     is_undrained: draft.is_undrained,
+    quake: draft.quake,
   }
 }
 

@@ -23,6 +23,12 @@ pub fn section_of(text: Str) -> Section {
   parser.parse(text).section catch e { panic("{e.message}") }
 }
 
+// The section in a case that has these lines.
+pub fn in_case(text: Str, lines: Str) -> Section {
+  design = parser.parse("{text}\ncase only required 1\n{lines}") catch e { panic("{e.message}") }
+  design.cases[0].applied_to(design.section)
+}
+
 // A cut through three soils, with a water table and a load.
 pub const layered = """
   ground 0,20 20,20 30,14 33,14 40,10 70,10

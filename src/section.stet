@@ -25,6 +25,7 @@ pub data Section {
   water: Outline?,
   loads: List<Load>,
   settings: Settings,
+  quake: F64? = none,  // an earthquake's horizontal push, as a share of the soil's weight
 } where not strata.layers.is_empty()
 
 // Every base, and the water table.

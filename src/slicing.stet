@@ -1,6 +1,6 @@
 // Cuts the soil above an arc into vertical slices.
 import ./arc { Arc, slack }
-import ./bishop { Slice }
+import ./bishop { Push, Slice }
 import ./outline { Outline }
 import ./section { Section }
 
@@ -57,19 +57,24 @@ fn breaks(section: Section, arc: Arc) -> List<F64> {
   kept
 }
 
-// The weight of a column of soil, in kPa.
-fn column_weight(section: Section, x: F64, surface: F64, bottom: F64, water_level: F64) -> F64 {
-  var weight = 0.0, top = surface
+// A column of soil's weight in kPa, and that times the depth of its centre of gravity.
+data Column { weight: F64, moment: F64 }
+
+fn column(section: Section, x: F64, surface: F64, bottom: F64, water_level: F64) -> Column {
+  var weight = 0.0, moment = 0.0, top = surface
   for layer in section.strata.layers {
     if top <= bottom { break }
     floor = max(layer.base.height_at(x), bottom)
     if floor >= top { continue }  // The layer has been dug away here, or has pinched out.
     wet_top = water_level.clamp(floor, top)
-    weight += (top - wet_top) * layer.soil.weight + (wet_top - floor) * layer.soil.saturated_weight
+    dry = (top - wet_top) * layer.soil.weight
+    wet = (wet_top - floor) * layer.soil.saturated_weight
+    weight += dry + wet
+    moment += dry * (surface - (top + wet_top) / 2.0) + wet * (surface - (wet_top + floor) / 2.0)
     top = floor
   }
 
-  weight
+  Column { weight, moment }
 }
 
 // A point that's on a boundary belongs to the layer above it.
@@ -88,6 +93,16 @@ fn slice(section: Section, arc: Arc, left: F64, right: F64, angle: F64) -> Slice
   water_level = min(section.water?.height_at(x) else bottom, surface)
   layer = layer_at(section, x, bottom)
   soil = section.strata.layers[layer].soil
+  Column { weight, moment } = column(section, x, surface, bottom, water_level)
+  quake = if section.quake is some(share) {
+    Push {
+      force: share * (right - left) * weight,
+      drive: share * (right - left) * (weight * (arc.centre.y - surface) + moment) / arc.radius,
+    }
+  } else {
+    Push {}
+  }
+
   Slice {
     x,
     width: right - left,
@@ -95,18 +110,19 @@ fn slice(section: Section, arc: Arc, left: F64, right: F64, angle: F64) -> Slice
     layer,
     sin_alpha: -angle.sin(),
     cos_alpha: angle.cos(),
-    weight: (right - left) * column_weight(section, x, surface, bottom, water_level),
+    weight: (right - left) * weight,
     load: section.loads.sum(load => {
       load.pressure * max(min(right, load.span.high) - max(left, load.span.low), 0.0)
     }),
     pore_pressure: water_weight * max(water_level - bottom, 0.0),
     cohesion: soil.cohesion,
     tan_friction: soil.friction.to_radians().tan(),
+    quake,
   }
 }
 
-// Returns the slices from left to right, with their angles set for a slide to the right. The arc
-// has to lie between the ground and the firm base.
+// Returns the slices from left to right, with their angles and forces set for a slide to the right.
+// The arc has to lie between the ground and the firm base.
 //
 // The slices span equal angles and not equal widths, which keeps a steep end accurate.
 pub fn cut(section: Section, arc: Arc) -> List<Slice> {
@@ -127,6 +143,11 @@ pub fn cut(section: Section, arc: Arc) -> List<Slice> {
       slices.push(slice(section, arc, left, right, angle - step / 2.0))
       left = right
     }
+  }
+
+  // A mass whose centre of gravity is above the circle's centre is turned by a push the other way.
+  if section.quake is not none and slices.sum(each => each.quake.drive) < 0.0 {
+    for edit each in slices { each.quake = each.quake.reversed() }
   }
 
   slices

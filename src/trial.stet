@@ -86,17 +86,41 @@ pub fn analyse(section: Section, trial: Trial) -> Outcome {
     return :invalid(:too_thin)
   }
 
-  var slices = slicing.cut(section, arc)
-  push = slices.sum(slice => slice.driving())
-  if push.abs() <= balance_tolerance * slices.sum(slice => slice.driving().abs()) {
-    return :invalid(:balanced)
+  slices = slicing.cut(section, arc)
+  turning = slices.sum(slice => slice.turning())
+  shaking = slices.sum(slice => slice.quake.drive)
+  noise = balance_tolerance * slices.sum(slice => slice.turning().abs())
+  if turning.abs() + shaking <= noise { return :invalid(:balanced) }
+
+  // With no turning of its own, the mass goes whichever way the earthquake pushes it.
+  if turning.abs() <= noise and shaking - turning.abs() > noise {
+    return weaker(
+      slide(section, trial, arc, slices, :right),
+      slide(section, trial, arc, slices, :left),
+    )
   }
 
-  direction: Direction = if push > 0.0 { :right } else { :left }
+  slide(section, trial, arc, slices, if turning > 0.0 { :right } else { :left })
+}
+
+// The slices have to be set for a slide to the right.
+fn slide(
+  section: Section,
+  trial: Trial,
+  arc: Arc,
+  take slices: List<Slice>,
+  direction: Direction,
+) -> Outcome {
   if direction == :left {
-    for edit slice in slices { slice.sin_alpha = -slice.sin_alpha }
+    for edit slice in slices { slice.reverse() }
   }
 
   factor = bishop.solve(slices, section.settings.iterations) else return :unconverged
   :solved(Slip { trial, arc, direction, slices, factor })
+}
+
+// A slide that didn't converge may be the weaker one.
+fn weaker(take first: Outcome, take second: Outcome) -> Outcome {
+  if first is not :solved(one) or second is not :solved(other) { return :unconverged }
+  if other.factor < one.factor { second } else { first }
 }

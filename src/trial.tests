@@ -1,5 +1,6 @@
+import math { pi }
 import ./model
-import ./samples { layered, section_of }
+import ./samples { in_case, layered, section_of }
 
 const bank = """
   ground 0,10 20,10 20,0 40,0 50,10 70,10
@@ -170,4 +171,71 @@ test "wherever a boundary rises through the mass, and however steeply, the facto
     F64(lean * lean) / 200.0,
   )
   expect_model_agrees(section, Trial { left: 1.0, right: 39.0, bend: 0.7 })
+}
+
+test "in an earthquake, a circle's outcome matches the model's" (
+  site: Site,
+  left: Metres,
+  length: Metres,
+  tenths: Tenths,
+  quake: Percent,
+) {
+  set_time_limit(120s)
+  start = 0.3 + 2.0 * F64(left)
+  trial = Trial { left: start, right: start + 12.0 + 2.5 * F64(length), bend: F64(tenths) / 10.0 }
+  expect_model_agrees(in_case(site.text(), "quake {F64(quake) / 100.0}"), trial)
+}
+
+fn slip_of(section: Section, trial: Trial) -> Slip {
+  :solved(slip) = analyse(section, trial) else panic("the circle is solved")
+  slip
+}
+
+// The arc is pi r long, and the centre of gravity of its half disc is 4 r / 3 pi below the centre.
+test "a shaken half circle of clay has the factor 3 pi c / 2 K w r, whatever load is on it" {
+  section = in_case(
+    "ground 0,0 40,0\nlayer clay weight 20 cohesion 30 friction 0\nbase 0,-9 40,-9\nslices 300",
+    "quake 0.25\n{each("", "load 500 from 0 to 40")}",
+  )
+  expect slip_of(section, Trial { left: 15.0, right: 25.0, bend: 1.0 }).factor
+    .is_near(3.0 * pi * 30.0 / (2.0 * 0.25 * 20.0 * 5.0), 0.001)
+}
+
+test "a mass that stands above its circle's centre is pushed against the slide, to turn it more" {
+  hill = """
+    ground 0,0 10,0 11,30 16,30 20,0 30,0
+    layer rock weight 20 cohesion 300 friction 10
+    base 0,-20 30,-20
+    slices 200
+    """
+  (section, still) = (in_case(hill, "quake 0.2"), section_of(hill))
+  trial = Trial { left: 9.0, right: section.ground.distances_at(21.0).0, bend: 0.7 }
+  slip = slip_of(section, trial)
+  expect slip.slices.all(slice => slice.quake.force < 0.0)
+  expect slip.factor < slip_of(still, trial).factor
+  expect_model_agrees(section, trial)
+}
+
+test "a balanced mass is shaken whichever way is weaker" {
+  (base, direction) =
+    each(("0,-8 20,-3 24,1 40,1", Direction.right), ("0,1 16,1 20,-3 40,-8", Direction.left))
+  section = in_case(
+    """
+      ground 0,0 40,0
+      layer sand weight 20 cohesion 0 friction 35
+      base {base}
+      layer clay weight 20 cohesion 20 friction 0
+      base 0,-20 40,-20
+      slices 200
+      """,
+    "quake 0.3",
+  )
+  trial = Trial { left: 10.0, right: 30.0, bend: 0.6 }
+  expect slip_of(section, trial).direction == direction
+  expect_model_agrees(section, trial)
+}
+
+test "an earthquake of 0 changes nothing" {
+  trial = Trial { left: each(2.0, 10.0), right: each(12.0, 30.0), bend: 0.5 }
+  expect analyse(in_case(bank, "quake 0"), trial) == analyse(section_of(bank), trial)
 }
