@@ -33,8 +33,7 @@
   though not through a wall 1 mm thick, and standing water doesn't press on one in the ground.
 - Loads may overlap, and then add up. A load, and a range for an end, has to lie on the ground.
 - A slice ends at each point of the ground and each end of a load, and where a base or the water
-  table meets the circle. It also ends at each part of those that's steeper than 1 in 4. With
-  `ponded` it also ends at each shore, and at each part of the water table that isn't level.
+  table meets the circle. It also ends at each part of those that's steeper than 1 in 4.
 - Pore pressure is 9.81 kPa for each metre straight down from the water table. It can cancel a
   slice's friction, but never makes it negative. There's no suction or tension crack.
 - Without `ponded`, water above the ground seeps out and drains away, so the pressure is measured

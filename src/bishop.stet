@@ -5,10 +5,14 @@
 
 pub type Factor = F64 where 0.0 <= it <= F64.max_value()
 
-// A horizontal force, in kN. It's positive in the direction of the slide.
+// A force in kN. It's positive downward, or in the direction of the slide.
 pub data Push {
   force: F64 = 0.0,
   drive: F64 = 0.0,  // its moment about the circle's centre, over the radius
+}
+
+pub fn Push.plus(self, other: Push) -> Push {
+  Push { force: @force + other.force, drive: @drive + other.drive }
 }
 
 pub fn Push.reversed(self) -> Push { Push { force: -@force, drive: -@drive } }
@@ -27,23 +31,38 @@ pub data Slice {
   cohesion: F64,       // kPa
   tan_friction: F64,
   quake: Push = Push {},
+  is_drowned: Bool = false,  // whether standing water covers all of its top
+  pond: Push = Push {},      // the vertical part of the pressure from standing water
+  thrust: Push = Push {},    // its horizontal part
 }
 
 // How closely the two sides of Bishop's equation have to agree, as a share of their size.
 const tolerance = 1e-9
 
 // What drives the slice when there's no earthquake.
-pub fn Slice.turning(self) -> F64 { (@weight + @load) * @sin_alpha }
+pub fn Slice.turning(self) -> F64 { (@weight + @load) * @sin_alpha + @pond.drive + @thrust.drive }
+
+fn Slice.effective_weight(self) -> F64 { @weight + @load + @pond.force - @pore_pressure * @width }
+
+// The size of the slice's own turning. Under standing water that's by its buoyant weight, since the
+// rest grows with the depth and cancels between the slices.
+pub fn Slice.own_turning(self) -> F64 {
+  ((if @is_drowned { @effective_weight() } else { @weight + @load }) * @sin_alpha).abs()
+}
 
 pub fn Slice.driving(self) -> F64 { @turning() + @quake.drive }
 
 // Sets the slice for a slide the other way. An earthquake then pushes the other way too, so it
 // drives just as much.
-pub fn Slice.reverse(edit self) { @sin_alpha = -@sin_alpha }
+pub fn Slice.reverse(edit self) {
+  @sin_alpha = -@sin_alpha
+  @pond.drive = -@pond.drive
+  @thrust = @thrust.reversed()
+}
 
 // Water that would lift a slice takes away all of its friction, but can't take any more.
 fn Slice.strength(self) -> F64 {
-  @cohesion * @width + max(@weight + @load - @pore_pressure * @width, 0.0) * @tan_friction
+  @cohesion * @width + max(@effective_weight(), 0.0) * @tan_friction
 }
 
 // This is F times m_alpha, which unlike m_alpha has a value when F is 0.

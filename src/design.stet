@@ -15,6 +15,7 @@ pub data Case {
   loads: List<Load> = [],
   is_undrained: Bool = false,
   quake: F64? = none,
+  is_ponded: Bool = false,
 }
 
 pub data Design { section: Section, cases: List<Case> }
@@ -26,5 +27,6 @@ pub fn Case.applied_to(self, section: Section) -> Section {
     water: @water else section.water,
     loads: section.loads + @loads,
     quake: @quake,
+    is_ponded: @is_ponded,
   }
 }

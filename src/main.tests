@@ -145,3 +145,91 @@ test "an earthquake drives circles under level ground" with scenarios {
       """,
   )
 }
+
+test "a road cut is checked after digging, in the long term, in flood and in an earthquake"
+    with scenarios {
+  expect_summary(
+    """
+      ground 0,20 20,20 30,15 33,15 43,10 70,10
+      layer sand weight 18 saturated 20 cohesion 3 friction 33
+      base 0,17 70,15.25
+      layer clay weight 18.5 cohesion 14 friction 21 undrained 45
+      base 0,9 30,7.5 70,7.5
+      layer till weight 21 cohesion 20 friction 32
+      base 0,2 70,2
+      water 0,15.5 25,14 43,9.5 70,9.5
+      load 20 from 10 to 18
+      case digging required 1.3
+      undrained
+      load 24 from 14 to 19
+      case long-term required 1.5
+      case flood required 1.3
+      water 0,15.5 25,15 70,15
+      ponded
+      case earthquake required 1
+      quake 0.13
+      """,
+    5,
+    """
+      digging: 1.40, required 1.30, passes
+      long-term: 1.49, required 1.50, FAILS
+      flood: 1.67, required 1.30, passes
+      earthquake: 1.08, required 1.00, passes
+      Governing case: long-term
+      """,
+  )
+}
+
+test "a drowned slope has the same factor at any depth" with scenarios {
+  expect_summary(
+    """
+      ground 0,10 20,10 40,0 60,0
+      layer clay weight 19 saturated 20 cohesion 10 friction 25
+      base 0,-9 60,-9
+      water 0,12 60,12
+      case drowned required 1.5
+      ponded
+      case deep required 1.6
+      ponded
+      water 0,200 60,200
+      case drawn-down required 1.2
+      water 0,4 60,4
+      """,
+    0,
+    """
+      drowned: 2.05, required 1.50, passes
+      deep: 2.05, required 1.60, passes
+      drawn-down: 1.28, required 1.20, passes, 1 warning
+      Governing case: drawn-down
+      """,
+  )
+}
+
+test "water in a trench holds its face up, and an earthquake pushes it down" with scenarios {
+  expect_summary(
+    """
+      ground 0,0 20,0 20,6 40,6
+      layer clay weight 20 cohesion 5 friction 24 undrained 40
+      base 0,-8 40,-8
+      case dry required 1.3
+      undrained
+      case filled required 1.3
+      undrained
+      water 0,3.5 40,3.5
+      ponded
+      case shaken required 1.3
+      undrained
+      water 0,3.5 40,3.5
+      ponded
+      quake 0.1
+      load 20 from 20 to 30
+      """,
+    5,
+    """
+      dry: 1.27, required 1.30, FAILS
+      filled: 1.55, required 1.30, passes
+      shaken: 1.03, required 1.30, FAILS
+      Governing case: shaken
+      """,
+  )
+}

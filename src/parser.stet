@@ -81,7 +81,7 @@ fn Draft.read_line(edit self, line: Int, keyword: Str, values: [Str]) {
     "slices" => @settings.slices = words.whole_number(keyword, only(values), 10, 1000)
     "grid" => @settings.grid = words.whole_number(keyword, only(values), 2, 1000)
     "iterations" => @settings.iterations = words.whole_number(keyword, only(values), 1, 1000)
-    "undrained" | "quake" => fail Mistake { message: "{keyword} has to be in a case" }
+    "undrained" | "quake" | "ponded" => fail Mistake { message: "{keyword} has to be in a case" }
     else => fail Mistake { message: "unknown keyword '{keyword}'" }
   }
 }

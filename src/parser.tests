@@ -328,3 +328,15 @@ test "quake is given once, in a case, with a number from 0 to 1" {
   word = each("-0.01", "1.01", "nan")
   expect refusal(case + "quake {word}") == "5: quake has to be a number from 0 to 1, not '{word}'"
 }
+
+test "ponded is given once, by itself, in a case that has a water table" {
+  (case, water) = ("case a required 1\n", "water 0,5 30,5\n")
+  expect parse(plain + water + case + "ponded\ncase b required 1").cases.map(each => each.is_ponded)
+    == [true, false]
+  expect refusal(plain + case + "ponded\n" + water) == "accepted"
+  expect refusal(plain + water + "ponded") == "5: ponded has to be in a case"
+  expect refusal(plain + water + case + "ponded 2") == "6: expected nothing after ponded"
+  expect refusal(plain + water + case + "ponded\nponded") == "7: ponded is given twice"
+  expect refusal("{plain}{case}{water}ponded\ncase b required 1\nponded\nload 10 from 5 to 15")
+    == "8: ponded needs a water table"
+}

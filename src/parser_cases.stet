@@ -10,7 +10,12 @@ fn next_case(rows: [Row], from: Size) -> Size {
 }
 
 // The draft gathers the case's own water and loads, which are written just as the shared ones are.
-type CaseDraft { own: Draft = Draft {}, is_undrained: Bool = false, quake: F64? = none }
+type CaseDraft {
+  own: Draft = Draft {},
+  is_undrained: Bool = false,
+  quake: F64? = none,
+  ponded_line: Int? = none,
+}
 
 fn CaseDraft.read_line(edit self, common: Draft, line: Int, keyword: Str, values: [Str]) {
   match keyword {
@@ -27,8 +32,12 @@ fn CaseDraft.read_line(edit self, common: Draft, line: Int, keyword: Str, values
       @own.note_once(keyword)
       @quake = words.number(keyword, only(values), 0.0, 1.0)
     }
+    "ponded" => {
+      @read_switch(keyword, values)
+      @ponded_line = line
+    }
     else => fail Mistake {
-      message: "a case can only hold water, load, undrained and quake, not '{keyword}'",
+      message: "a case can only hold water, load, undrained, quake and ponded, not '{keyword}'",
     }
   }
 }
@@ -53,6 +62,10 @@ fn read_case(common: Draft, rows: [Row], line: Int) -> Case {
     }
   }
 
+  if draft.ponded_line is some(place) and draft.own.water is none and common.water is none {
+    fail Refusal { line: place, message: "ponded needs a water table" }
+  }
+
   // A file with no ground is refused later, unless a line of some case is to blame.
   if common.ground is some(ground) { draft.own.check_extents(ground) }
   Case {
@@ -62,6 +75,7 @@ fn read_case(common: Draft, rows: [Row], line: Int) -> Case {
     loads: draft.own.loads,
     is_undrained: draft.is_undrained,
     quake: draft.quake,
+    is_ponded: draft.ponded_line is not none,
   }
 }
 

@@ -100,7 +100,7 @@ fn warnings(section: Section, tally: Tally, slip: Slip) -> List<Text> {
     )
   }
 
-  if is_under_water(section) {
+  if is_under_water(section) and not section.is_ponded {
     found.push("the water table is above the ground in places. It's taken to drain away there.")
   }
 

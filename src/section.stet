@@ -25,7 +25,8 @@ pub data Section {
   water: Outline?,
   loads: List<Load>,
   settings: Settings,
-  quake: F64? = none,  // an earthquake's horizontal push, as a share of the soil's weight
+  quake: F64? = none,       // an earthquake's horizontal push, as a share of the soil's weight
+  is_ponded: Bool = false,  // whether water stands where the water table is above the ground
 } where not strata.layers.is_empty()
 
 // Every base, and the water table.
@@ -38,3 +39,8 @@ pub fn Section.boundaries(self) -> List<read Outline> {
 
 // Nothing slides below the last layer.
 pub fn Section.firm_base(self) -> read Outline { @strata.layers[@strata.layers.size - 1].base }
+
+// The water table, if water stands where that's above the ground.
+pub fn Section.standing_water(self) -> read Outline? {
+  if @is_ponded { @water } else { none }
+}

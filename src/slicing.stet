@@ -2,13 +2,14 @@
 import ./arc { Arc, slack }
 import ./bishop { Push, Slice }
 import ./outline { Outline }
+import ./pond
 import ./section { Section }
 
-const water_weight = 9.81  // kN/m3
+pub const water_weight = 9.81  // kN/m3
 
 // Two cuts that are closer than this many metres along the arc count as one. Where the arc is
 // steep, a whole layer can lie within that much of x.
-const thinnest = 0.0005
+pub const thinnest = 0.0005
 
 // A slice is weighed at its middle, which won't do if a boundary climbs through it. So this returns
 // each end of a segment over the arc that's steeper than 1 in 4, and where it meets the ground.
@@ -90,7 +91,8 @@ fn slice(section: Section, arc: Arc, left: F64, right: F64, angle: F64) -> Slice
 
   // They can differ by rounding where the arc meets a corner.
   bottom = min(arc.height_at(x), surface)
-  water_level = min(section.water?.height_at(x) else bottom, surface)
+  water_table = section.water?.height_at(x) else bottom
+  water_level = if section.is_ponded { water_table } else { min(water_table, surface) }
   layer = layer_at(section, x, bottom)
   soil = section.strata.layers[layer].soil
   Column { weight, moment } = column(section, x, surface, bottom, water_level)
@@ -143,6 +145,10 @@ pub fn cut(section: Section, arc: Arc) -> List<Slice> {
       slices.push(slice(section, arc, left, right, angle - step / 2.0))
       left = right
     }
+  }
+
+  if section.standing_water() is some(water) {
+    pond.press(edit slices, arc, section.ground.outline, water)
   }
 
   // A mass whose centre of gravity is above the circle's centre is turned by a push the other way.

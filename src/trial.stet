@@ -89,7 +89,7 @@ pub fn analyse(section: Section, trial: Trial) -> Outcome {
   slices = slicing.cut(section, arc)
   turning = slices.sum(slice => slice.turning())
   shaking = slices.sum(slice => slice.quake.drive)
-  noise = balance_tolerance * slices.sum(slice => slice.turning().abs())
+  noise = balance_tolerance * slices.sum(slice => slice.own_turning())
   if turning.abs() + shaking <= noise { return :invalid(:balanced) }
 
   // With no turning of its own, the mass goes whichever way the earthquake pushes it.

@@ -69,7 +69,7 @@ data Site {
   load_at: Metres,
 }
 
-fn Site.text(self) -> Text {
+fn Site.text(self, slices: Int = 200) -> Text {
   var ground = "0,0", x = 0, y = 0
   for face in @faces {
     ground.add(" {x + 10},{y}")
@@ -87,7 +87,7 @@ fn Site.text(self) -> Text {
     water 0,{2 - @water[0]} 17,{2 - @water[1]} 50,{2 - @water[2]}
     load 40 from {2 * @load_at} to {3 * @load_at + 2}
     load 15 from 9 to 30
-    slices 200
+    slices {slices}
     min-depth 0.01
     """
 }
@@ -95,7 +95,10 @@ fn Site.text(self) -> Text {
 fn expect_model_agrees(section: Section, trial: Trial) {
   (from, to) = ends(section, trial.left, trial.right) else panic("they're apart")
   arc = Arc(from, to, trial.bend)
-  expected = model.factor(section, arc.centre.x, arc.centre.y, arc.radius, from.x, to.x, 4000)
+
+  // The strips have to be much thinner than the slices, or they miss a sliver of soil at the toe.
+  strips = max(4000, 16 * section.settings.slices)
+  expected = model.factor(section, arc.centre.x, arc.centre.y, arc.radius, from.x, to.x, strips)
 
   // Reciprocals are compared, since the factor of a mass that's nearly balanced has no bound.
   match analyse(section, trial) {
@@ -173,6 +176,10 @@ test "wherever a boundary rises through the mass, and however steeply, the facto
   expect_model_agrees(section, Trial { left: 1.0, right: 39.0, bend: 0.7 })
 }
 
+// An earthquake or a step in standing water can drive a steep toe to an m-alpha near 0. The factor
+// then depends on how wide the end slice is, so those tests use this many slices.
+const fine = 1000
+
 test "in an earthquake, a circle's outcome matches the model's" (
   site: Site,
   left: Metres,
@@ -183,7 +190,7 @@ test "in an earthquake, a circle's outcome matches the model's" (
   set_time_limit(120s)
   start = 0.3 + 2.0 * F64(left)
   trial = Trial { left: start, right: start + 12.0 + 2.5 * F64(length), bend: F64(tenths) / 10.0 }
-  expect_model_agrees(in_case(site.text(), "quake {F64(quake) / 100.0}"), trial)
+  expect_model_agrees(in_case(site.text(fine), "quake {F64(quake) / 100.0}"), trial)
 }
 
 fn slip_of(section: Section, trial: Trial) -> Slip {
@@ -238,4 +245,58 @@ test "a balanced mass is shaken whichever way is weaker" {
 test "an earthquake of 0 changes nothing" {
   trial = Trial { left: each(2.0, 10.0), right: each(12.0, 30.0), bend: 0.5 }
   expect analyse(in_case(bank, "quake 0"), trial) == analyse(section_of(bank), trial)
+}
+
+test "under standing water, at any level and in an earthquake, a circle's outcome matches the model's" (
+  site: Site,
+  left: Metres,
+  length: Metres,
+  tenths: Tenths,
+  levels: [Degrees; 3],
+  quake: Metres,
+) {
+  set_time_limit(120s)
+  start = 0.3 + 2.0 * F64(left)
+  trial = Trial { left: start, right: start + 12.0 + 2.5 * F64(length), bend: F64(tenths) / 10.0 }
+
+  // The water table steps just where the first face begins.
+  (a, b, c) = (levels[0] - 12, levels[1] - 12, levels[2] - 12)
+  lines = "ponded\nwater 0,{a} 10,{a} 10,{b} 50,{c}\nquake {F64(quake) / 20.0}"
+  expect_model_agrees(in_case(site.text(fine), lines), trial)
+}
+
+test "a wall of standing water on level ground weighs on the slices under it" {
+  section = in_case(bank, "ponded\nwater 0,23 13,23 13,-1 70,-1")
+  expect_model_agrees(section, Trial { left: 10.0, right: 30.0, bend: 0.3 })
+}
+
+test "a steep, weak circle under a wall of water matches the model" {
+  site = Site {
+    faces: [
+      Face { run: 0, height: 5, is_rising: false },
+      Face { run: 0, height: 0, is_rising: false },
+    ],
+    boundary: [6, 5, 0],
+    water: [0, 0, 0],
+    friction: [23, 17],
+    load_at: 0,
+  }
+
+  section = in_case(site.text(), "ponded\nwater 0,17 10,17 10,-12 50,-12\nquake 0.2")
+  expect_model_agrees(section, Trial { left: 2.3, right: 14.3, bend: 0.1 })
+}
+
+test "a wall of water that drives a mass up its steep toe gives the root with a positive m-alpha" {
+  section = in_case(
+    """
+      ground 0,0 50,0
+      layer sand weight 16 saturated 19 cohesion 9 friction 25
+      base 0,1 14,-3 14,2 50,-2
+      layer clay weight 20 saturated 23 cohesion 21 friction 0
+      base 0,-12 50,-17
+      slices 1000
+      """,
+    "ponded\nwater 0,-12 10,-12 10,17 50,-4",
+  )
+  expect_model_agrees(section, Trial { left: 4.3, right: 16.3, bend: 0.7 })
 }
