@@ -85,7 +85,8 @@ fn layer_at(section: Section, x: F64, y: F64) -> Size {
   upper.find_where(layer => layer.base.height_at(x) <= y + slack) else upper.size
 }
 
-fn slice(section: Section, arc: Arc, left: F64, right: F64, angle: F64) -> Slice {
+// `frictions` has the tangent of each layer's angle, which is slow to work out for every slice.
+fn slice(section: Section, frictions: [F64], arc: Arc, left: F64, right: F64, angle: F64) -> Slice {
   x = (left + right) / 2.0
   surface = section.ground.outline.height_at(x)
 
@@ -118,7 +119,7 @@ fn slice(section: Section, arc: Arc, left: F64, right: F64, angle: F64) -> Slice
     }),
     pore_pressure: water_weight * max(water_level - bottom, 0.0),
     cohesion: soil.cohesion,
-    tan_friction: soil.friction.to_radians().tan(),
+    tan_friction: frictions[layer],
     quake,
   }
 }
@@ -131,8 +132,10 @@ pub fn cut(section: Section, arc: Arc) -> List<Slice> {
   places = breaks(section, arc)
   angles = places.map(x => arc.angle_at(x))
   whole = angles[angles.size - 1] - angles[0]
+  frictions = section.strata.layers.map(layer => layer.soil.friction.to_radians().tan())
 
   var slices = List<Slice>()
+  slices.reserve(section.settings.slices + places.size)
   for i in 1..places.size {
     sweep = angles[i] - angles[i - 1]
     count = (sweep / whole * F64(section.settings.slices)).ceil().to_int(1)
@@ -142,7 +145,7 @@ pub fn cut(section: Section, arc: Arc) -> List<Slice> {
     for n in 1..=count {
       angle = angles[i - 1] + step * F64(n)
       right = if n == count { places[i] } else { arc.x_at(angle) }
-      slices.push(slice(section, arc, left, right, angle - step / 2.0))
+      slices.push(slice(section, frictions, arc, left, right, angle - step / 2.0))
       left = right
     }
   }
