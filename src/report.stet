@@ -2,7 +2,7 @@
 part report_cases
 
 import unicode { Align }
-import ./bishop { Factor, Slice }
+import ./bishop { Factor, Push, Slice }
 import ./drawing
 import ./edges { Edge }
 import ./outline { Outline, Point }
@@ -132,6 +132,81 @@ fn slice_row(section: Section, number: Int, slice: Slice, factor: Factor) -> Lis
   ]
 }
 
+// The cells of one column, from its heading down to its total.
+type Column = List<Text>
+
+fn force_column(heading: Str, forces: [F64]) -> Column {
+  var column: Column = [heading, "kN/m"]
+  for force in forces { column.push(fixed(force, 2)) }
+  column + [fixed(forces.sum(), 2)]
+}
+
+// How far below the circle's centre each horizontal force acts.
+fn arm_column(heading: Str, pushes: [Push], radius: F64) -> Column {
+  var column: Column = [heading, "m"]
+  for push in pushes {
+    column.push(
+      if push.force.abs() < 0.005 { "-" } else { fixed(push.drive * radius / push.force, 3) }
+    )
+  }
+
+  column + [""]
+}
+
+// The forces from standing water and from an earthquake, if the case has them.
+fn case_columns(section: Section, slip: Slip) -> List<Column> {
+  var columns = List<Column>()
+  if section.is_ponded {
+    thrusts = slip.slices.map(slice => slice.thrust)
+    columns.append([
+      force_column("pond", slip.slices.map(slice => slice.pond.force)),
+      force_column("p-drive", slip.slices.map(slice => slice.pond.drive)),
+      force_column("thrust", thrusts.map(push => push.force)),
+      arm_column("t-arm", thrusts, slip.arc.radius),
+      force_column("t-drive", thrusts.map(push => push.drive)),
+    ])
+  }
+
+  if section.quake is not none {
+    pushes = slip.slices.map(slice => slice.quake)
+    columns.append([
+      force_column("quake", pushes.map(push => push.force)),
+      arm_column("q-arm", pushes, slip.arc.radius),
+      force_column("q-drive", pushes.map(push => push.drive)),
+    ])
+  }
+
+  columns
+}
+
+// Says how a checker gets the drive from those columns.
+fn table_key(section: Section, slip: Slip) -> Text {
+  var parts = "", key = ""
+  if section.is_ponded {
+    arm = if slip.direction == :right { "centre's x - x" } else { "x - centre's x" }
+    parts.add(" + p-drive + t-drive")
+    key.add("""
+      pond is standing water's downward force, which resist counts as it does a load.
+        p-drive is close to pond * ({arm}) / radius.
+      thrust is its horizontal force. t-drive = thrust * t-arm / radius.
+
+      """)
+  }
+
+  if section.quake is not none {
+    parts.add(" + q-drive")
+    key.add("quake is the earthquake's horizontal force. q-drive = quake * q-arm / radius.\n")
+  }
+
+  if parts.is_empty() { return "" }
+  """
+
+    drive = (weight + load) * sin(alpha){parts}
+    {key}A horizontal force is positive with the slide, and its arm is its depth below the centre.
+
+    """
+}
+
 fn slice_table(section: Section, slip: Slip) -> Text {
   var rows: List<List<Text>> = [
     "slice x width height alpha weight load pore m-alpha resist drive soil".words().map(w => w),
@@ -144,7 +219,14 @@ fn slice_table(section: Section, slip: Slip) -> Text {
   resisting = fixed(slip.slices.sum(slice => slice.resisting(slip.factor)), 2)
   driving = fixed(slip.slices.sum(slice => slice.driving()), 2)
   rows.push(["total", "", "", "", "", weight, load, "", "", resisting, driving])
-  unicode.format_table(rows, List.filled(11, Align.right))
+
+  // They go before resist, drive and soil.
+  extra = case_columns(section, slip)
+  for index, column in extra {
+    for line, cell in column { rows[line].insert(9 + index, cell) }
+  }
+
+  unicode.format_table(rows, List.filled(11 + extra.size, Align.right)) + table_key(section, slip)
 }
 
 // Returns none if no circle was solved.

@@ -1,6 +1,6 @@
 import ./design { Case }
 import ./model
-import ./samples { layered, section_of }
+import ./samples { in_case, layered, section_of }
 import ./search { search }
 import ./trial { Trial }
 import ./verdict { judge }
@@ -235,4 +235,58 @@ test "the summary has a line for each case, and each report follows under its na
 
   wet = write(verdicts[1].section, verdicts[1].tally) else panic("a circle is solved")
   expect case_reports(verdicts[1..]) == "\nCase wet\n{wet}\nCase deep\n{counts(verdicts[2].tally)}"
+}
+
+// Each slice's cells, by their headings.
+fn cells_of(table: Str) -> List<Map<Text, Text>> {
+  rows = table.lines().map(line => line.words().list())
+  rows[2..]
+    .filter(row => row.first()?.to_int() is not none)
+    .map(row => Map.of_pairs(List.filled_by(row.size, i => ("{rows[0][i]}", "{row[i]}"))))
+}
+
+fn cell(row: Map<Text, Text>, heading: Str) -> F64 {
+  word = row.get(heading) else return 0.0
+  if word == "-" { 0.0 } else { number(word) }
+}
+
+test "with an earthquake or standing water, the table still follows by hand, whichever way it slides" {
+  ground = each("0,10 20,10 30,4 30,0 60,0", "0,0 30,0 30,4 40,10 60,10")
+  lines = each("quake 0.15", "ponded", "quake 0.15\nponded")
+  soil = clay.replace("cohesion 10", "cohesion 40")
+  section = in_case("ground {ground}\n{soil}water 0,7 60,7\nload 9 from 0 to 60\ngrid 3", lines)
+  slip = search(section).weakest else panic("a circle is solved")
+  table = slice_table(section, slip)
+  expect table.contains("q-drive") == lines.contains("quake")
+  expect table.contains("p-drive") == lines.contains("ponded")
+
+  (radius, tan_phi) = (slip.arc.radius, 25.0.to_radians().tan())
+  side = if table.contains("(x - centre's x)") { -1.0 } else { 1.0 }
+  rows = cells_of(table)
+  expect rows.size == slip.slices.size
+  for row in rows {
+    expect cell(row, "quake").is_near((section.quake else 0.0) * cell(row, "weight"), 0.01)
+    expect cell(row, "q-drive").is_near(cell(row, "quake") * cell(row, "q-arm") / radius, 0.02)
+    expect cell(row, "t-drive").is_near(cell(row, "thrust") * cell(row, "t-arm") / radius, 0.02)
+    arm = side * (slip.arc.centre.x - cell(row, "x"))
+    expect cell(row, "p-drive").is_near(cell(row, "pond") * arm / radius, 0.1)
+
+    vertical = cell(row, "weight") + cell(row, "load")
+    parts = cell(row, "p-drive") + cell(row, "t-drive") + cell(row, "q-drive")
+    expect cell(row, "drive")
+      .is_near(vertical * cell(row, "alpha").to_radians().sin() + parts, 0.15)
+    net = vertical + cell(row, "pond") - cell(row, "pore") * cell(row, "width")
+    expect cell(row, "resist")
+      .is_near((40.0 * cell(row, "width") + net * tan_phi) / cell(row, "m-alpha"), 0.1)
+  }
+
+  totals = table.lines()[rows.size + 2].words().list()[1..].map(number)
+  summed = "weight load pond p-drive thrust t-drive quake q-drive resist drive".words()
+    .filter(heading => rows[0].has(heading))
+  expect totals.size == summed.size
+  for index, heading in summed {
+    expect totals[index].is_near(rows.sum(row => cell(row, heading)), 0.1)
+  }
+
+  expect (totals[totals.size - 2] / totals[totals.size - 1]).is_near(slip.factor, 1e-3)
 }
