@@ -1,5 +1,5 @@
 // Draws the section and its weakest circle in plain text.
-import ./arc { Arc }
+import ./arc { Arc, slack }
 import ./outline { Outline, Point, metres }
 import ./section { Section }
 
@@ -34,6 +34,14 @@ fn Window.new(section: Section, arc: Arc) -> Window {
   cell_height = (2.0 * cell_width).clamp(height / F64(most_rows), height / F64(fewest_rows))
   if arc.centre.y - low <= cell_height * F64(most_rows) and left <= arc.centre.x <= right {
     high = max(high, arc.centre.y)
+  }
+
+  // Water that's too deep to show just fills the top of the picture.
+  if section.standing_water() is some(water) {
+    for column in 0..columns {
+      level = water.height_at(left + (F64(column) + 0.5) * cell_width)
+      if level - low <= cell_height * F64(most_rows) { high = max(high, level) }
+    }
   }
 
   // There's one more row above for the loads, and three below to show what's under the slip.
@@ -77,6 +85,12 @@ fn Canvas.draw_column(edit self, section: Section, column: Int) {
   }
 
   @draw_ground(ground, column)
+
+  // A pond that's less than a row deep hides the ground, or it wouldn't show at all.
+  if section.standing_water() is some(water) and water.height_at(x) > surface + slack {
+    top_row = window.row_of(water.height_at(x))
+    for row in top_row..max(surface_row, top_row + 1) { @put(row, column, '~') }
+  }
 
   (left, right) = (window.x_of(F64(column)), window.x_of(F64(column + 1)))
   if section.loads.any(load => load.span.low < right and left < load.span.high) {
@@ -149,7 +163,8 @@ fn legend(section: Section) -> Text {
     soils.push("{Char(fill_of(index))} {layer.soil.name}")
   }
 
-  "o slip   + centre   ~ water table   v load   # firm base\n{soils.join("   ")}\n"
+  water = if section.is_ponded { "water table and standing water" } else { "water table" }
+  "o slip   + centre   ~ {water}   v load   # firm base\n{soils.join("   ")}\n"
 }
 
 pub fn draw(section: Section, arc: Arc) -> Text {

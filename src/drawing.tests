@@ -1,4 +1,4 @@
-import ./samples { section_of }
+import ./samples { in_case, section_of }
 
 fn drawn(text: Str, left: Point, right: Point) -> Text {
   draw(section_of(text), Arc(left, right, 0.7))
@@ -39,4 +39,27 @@ test "a tall section is squeezed, and the drawing says so" {
     Point { x: 20.0, y: 0.0 },
   )
   expect picture.lines().size < 50 and picture.contains("Heights are drawn at 0.03 times")
+}
+
+// The marks in the last column, down to the first one of soil. The ground there is at 0.
+fn marks_over_toe(lines: Str) -> Text {
+  section = in_case("ground 0,8 24,8 40,0 72,0" + clay, lines)
+  picture = draw(section, Arc(Point { x: 15.5, y: 8.0 }, Point { x: 45.5, y: 0.0 }, 0.7))
+  expect picture.contains("standing water") == section.is_ponded
+
+  var marks = ""
+  for line in picture.lines() {
+    cells = line.cut('|').1 else break
+    marks.push_char(Char(cells.get(columns - 1) else ' '))
+  }
+
+  marks.cut('.').0
+}
+
+test "standing water is drawn from its surface down to the ground, however deep or shallow it is" {
+  expect marks_over_toe("water 0,5 72,5") == "          -"
+  expect marks_over_toe("water 0,5 72,5\nponded") == "       ~~~-"
+  expect marks_over_toe("water 0,0.01 72,0.01\nponded") == "          ~"
+  expect marks_over_toe("water 0,900 72,900\nponded") == "~~~~~~~~~~-"
+  expect marks_over_toe("water 0,30 72,30\nponded") == " " + "~".repeat(17) + "-"
 }
