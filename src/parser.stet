@@ -1,7 +1,7 @@
 // Reads a section file. README.md describes the format.
 part parser_cases, parser_terms
 
-import ./design { Case, Design }
+import ./design { Case, Design, Required }
 import ./ground { Ground }
 import ./outline { Outline, metres, stays_below }
 import ./section { Load, Section, Settings, Span }
@@ -192,6 +192,7 @@ fn read_rows(rows: [Row]) -> Draft {
   }
 
   claim if has_crossing(rows) { fails }
+  claim if succeeds { Strata.add never failed }
   claim if fails and Strata.add failed _ { has_crossing(rows) }
 
   var draft = Draft {}
@@ -223,24 +224,34 @@ fn read_rows(rows: [Row]) -> Draft {
   draft
 }
 
+fn read_design(rows: [Row]) -> Design {
+  claim if succeeds { gives_section(rows[..case_at(rows, 0)], result.section) }
+  claim if succeeds { has_only_cases(rows, case_at(rows, 0), rows.size) }
+  claim if succeeds { gives_cases(rows, rows.size, result.cases) }
+  claim if has_crossing(rows) { fails }
+  claim if fails and Strata.add failed _ { has_crossing(rows) }
+
+  end = next_case(rows, 0)
+  proof crossing_is_in_common_rows(rows, end)
+  common = read_rows(rows[..end])
+  cases = read_cases(common, rows)
+  Design { section: common.finish(), cases }
+}
+
 pub fn parse(input: [u8]) -> Design {
-  // Every layer in the file is in the section, in order and with its own base, and no other is.
+  // Every layer before the first case is in the section, in order and with its own base, and no
+  // other is. Each line there has a known keyword. The ground and the water are those lines', and
+  // each load is counted.
   claim if succeeds {
     input.utf8() is some(text)
-      and gives_layers(rows_of(text), rows_of(text).size, result.section.strata.layers, none)
+      and gives_section(rows_of(text)[..case_at(rows_of(text), 0)], result.section)
   }
 
-  // Every line before the first case has a known keyword. The ground and the water are those
-  // lines', and each load is counted.
+  // All the rest of the file is cases, so it has no layer. Each has just what its own lines give.
   claim if succeeds {
-    section = result.section
     input.utf8() is some(text)
-      and skips_nothing(
-        rows_of(text)[..next_case(rows_of(text), 0)],
-        section.ground.outline,
-        section.water,
-        section.loads,
-      )
+      and has_only_cases(rows_of(text), case_at(rows_of(text), 0), rows_of(text).size)
+      and gives_cases(rows_of(text), rows_of(text).size, result.cases)
   }
 
   // A file in which any two bases cross is refused, and no other is refused for that reason.
@@ -254,8 +265,5 @@ pub fn parse(input: [u8]) -> Design {
     fail Refusal { line: index + 1, message: "this has a line break that isn't LF or CR LF" }
   }
 
-  rows = rows_of(text)
-  common = read_rows(rows[..next_case(rows, 0)])
-  cases = read_cases(common, rows)
-  Design { section: common.finish(), cases }
+  read_design(rows_of(text))
 }

@@ -71,3 +71,69 @@ spec fn skips_nothing(rows: [Row], ground: Outline?, water: Outline?, loads: [Lo
     and gives_outline(rows, rows.size, "water", water)
     and times(rows, "load") == loads.size
 }
+
+spec fn gives_section(rows: [Row], section: Section) -> Bool {
+  gives_layers(rows, rows.size, section.strata.layers, none)
+    and skips_nothing(rows, section.ground.outline, section.water, section.loads)
+}
+
+spec fn fits_in_a_case(row: Row) -> Bool {
+  row.size == 0 or row[0] is "water" | "load" | "undrained" | "quake" | "ponded"
+}
+
+fn heading_on(row: Row) -> (Text, Required)? {
+  words.case_heading(try row.slice(1, row.size)) catch _ { return none }
+}
+
+// The case has what these rows give, which are those after its heading, and nothing more.
+spec fn gives_changes(rows: [Row], case: Case) -> Bool {
+  (every row in rows { fits_in_a_case(row) })
+    and gives_outline(rows, rows.size, "water", case.water)
+    and times(rows, "load") == case.loads.size
+    and times(rows, "undrained") == Int(case.is_undrained)
+    and times(rows, "quake") == Int(case.quake is not none)
+    and times(rows, "ponded") == Int(case.is_ponded)
+}
+
+// In the first `end` rows, the nth `case` row and those up to the next give the nth case.
+spec fn gives_cases(rows: [Row], end: Int, cases: [Case]) -> Bool {
+  0 <= end <= rows.size and times(rows[..end], "case") == cases.size and every at in 0..end {
+    if begins(rows[at], "case") {
+      cases.get(times(rows[..at], "case")) is some(case) and gives_case(rows, at, case)
+    }
+  }
+}
+
+spec fn gives_case(rows: [Row], at: Int, case: Case) -> Bool {
+  0 <= at < rows.size
+    and heading_on(rows[at]) == (case.name, case.required)
+    and gives_changes(rows[at + 1..case_at(rows, at + 1)], case)
+}
+
+// The position of the first `case` row at or after `from`, or else the end.
+spec fn case_at(rows: [Row], from: Int) -> Int {
+  decreases rows.size - from
+  claim if 0 <= from <= rows.size {
+    from <= result <= rows.size
+      and (result == rows.size or begins(rows[result], "case"))
+      and every at in from..result { not begins(rows[at], "case") }
+  }
+
+  if from < 0 or from >= rows.size or begins(rows[from], "case") {
+    from
+  } else {
+    case_at(rows, from + 1)
+  }
+}
+
+spec fn has_only_cases(rows: [Row], from: Int, end: Int) -> Bool {
+  0 <= from
+    and end <= rows.size
+    and every at in from..end { begins(rows[at], "case") or fits_in_a_case(rows[at]) }
+}
+
+proof fn crossing_is_in_common_rows(rows: [Row], end: Int) {
+  require 0 <= end <= rows.size
+  claim if has_crossing(rows[..end]) { has_crossing(rows) }
+  claim if has_crossing(rows) and has_only_cases(rows, end, rows.size) { has_crossing(rows[..end]) }
+}
