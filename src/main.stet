@@ -11,7 +11,7 @@ import ./report
 import ./search { search }
 import ./section { Section }
 import ./trial
-import ./verdict { judge }
+import ./verdict { holds, judge, judge_all }
 
 // Finds the weakest circular slip through a layered slope, by Bishop's method.
 data Options {
@@ -47,7 +47,32 @@ fn check_section(section: Section) {
 }
 
 fn check_cases(design: Design, summary_only: Bool) {
-  verdicts = design.cases.map(case => judge(design.section, case))
+  require not design.cases.is_empty()
+
+  // Unless output is lost, it prints the summary, and then the reports if they're wanted.
+  claim if not fails Failure { exit: :output_lost, .. } {
+    verdicts = judge_all(design)
+    reports = if summary_only { "" } else { report.case_reports(verdicts) }
+    io.printed() == report.case_summary(verdicts) + reports
+  }
+
+  // It succeeds only if every case holds. An unsolved case outranks one that fails.
+  claim if succeeds {
+    every case in design.cases { holds(judge(design.section, case)) }
+  }
+
+  claim if not fails Failure { exit: :output_lost, .. } {
+    verdicts = judge_all(design)
+    if any verdict in verdicts { verdict.tally.weakest is none } {
+      fails Failure { exit: :none_solved, .. }
+    } else if any verdict in verdicts { not holds(verdict) } {
+      fails Failure { exit: :case_fails, .. }
+    } else {
+      succeeds
+    }
+  }
+
+  verdicts = judge_all(design)
   summary = report.case_summary(verdicts)
   print(if summary_only { summary } else { summary + report.case_reports(verdicts) })
   if verdicts.any(verdict => verdict.is_unsolved()) {
@@ -87,6 +112,24 @@ fn run(options: Options) {
     }
   }
 
+  // With cases, those that were read are checked, and the run succeeds only if they all hold.
+  claim before check_cases(design, summary_only) {
+    summary_only == options.summary and any io.Reader.read_all(_, _) returned input {
+      any parser.parse(given) returned parsed { given == input and identical(parsed, design) }
+    }
+  }
+
+  claim check_cases.calls.size == Int(has_read_cases())
+  claim every check_cases(_, _) failed failure {
+    fails Failure { exit, .. } and exit == failure.exit
+  }
+
+  claim if succeeds {
+    every parser.parse(_) returned design {
+      every case in design.cases { holds(judge(design.section, case)) }
+    }
+  }
+
   // A file that the parser refuses is refused, and nothing is printed.
   claim if parser.parse failed _ { fails Failure { exit: :refused, .. } and io.printed() == "" }
 
@@ -114,6 +157,7 @@ fn main() -> u8 {
   claim every run(_) failed failure { result == failure.exit.code and result != 0 }
   claim every run(_) failed failure { (result == 1) == (failure.exit is :refused) }
   claim every run(_) failed failure { (result == 4) == (failure.exit is :none_solved) }
+  claim every run(_) failed failure { (result == 5) == (failure.exit is :case_fails) }
   claim if run returned _ { result == 0 }
   claim never uses Stdout except [run, cli.read, cli.report]
   claim never uses trial.analyse except [search]

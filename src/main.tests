@@ -233,3 +233,41 @@ test "water in a trench holds its face up, and an earthquake pushes it down" wit
       """,
   )
 }
+
+test "a setting inside a case, or ponded with no water table, refuses the whole file"
+    with scenarios {
+  (cases, message) = each(
+    (
+      "case long-term required 1.5\nload 10 from 5 to 15\nmin-depth 2\n",
+      "line 6: a case can only hold water, load, undrained, quake and ponded, not 'min-depth'",
+    ),
+    (
+      "case wet required 1.3\nwater 0,4 60,4\nponded\ncase flood required 1.3\nponded\nload 10 from 5 to 15\n",
+      "line 8: ponded needs a water table",
+    ),
+  )
+  with_tool(() => {
+    expect run_command("-", input: slope.replace("grid 3\n", "") + cases)
+      == CommandResult { exit_code: 1, stderr: "slope: {message}\n" }
+  })
+}
+
+test "a case's report is the same whatever other cases there are, in any order" with scenarios {
+  set_time_limit(120s)
+  common = slope.replace("friction 25", "friction 25 undrained 40") + "water 0,2 60,2\nslices 10\n"
+  cases = [
+    "case a required 1\nundrained\nload 30 from 10 to 20\n",
+    "case b required 1\nwater 0,6 60,6\nponded\nquake 0.1\n",
+    "case c required 1\n",
+  ]
+  with_tool(() => {
+    alone = cases.map(
+      case => "\nCase {run_command("-", input: common + case).stdout.cut_text("\nCase ").1 else ""}"
+    )
+    expect alone.all(text => text.contains("Lowest factor"))
+    for order in [[0, 1, 2], [2, 1, 0], [1, 0, 2]] {
+      together = run_command("-", input: common + order.map(n => cases[n]).join("")).stdout
+      expect together.ends_with(order.map(n => alone[n]).join(""))
+    }
+  })
+}

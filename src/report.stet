@@ -9,7 +9,7 @@ import ./outline { Outline, Point }
 import ./section { Section }
 import ./tally { Tally }
 import ./trial { Invalid, Slip }
-import ./verdict { Verdict, governing }
+import ./verdict { Verdict, governing, holds }
 
 // Whitman and Bailey's limit, below which a slice's normal force is unrealistically large.
 const lowest_reliable_m_alpha = 0.2

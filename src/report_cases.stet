@@ -9,6 +9,12 @@ fn short_factor_text(factor: Factor) -> Text {
 }
 
 fn verdict_line(verdict: Verdict) -> Text {
+  claim if verdict.tally.weakest is some(slip) {
+    start =
+      "{verdict.case.name}: {short_factor_text(slip.factor)}, required {verdict.case.required}, "
+    result.starts_with(start.bytes + if holds(verdict) { "passes".bytes } else { "FAILS".bytes })
+  }
+
   case = verdict.case
   slip = verdict.tally.weakest else return "{case.name}: no circle solved\n"
   outcome = if verdict.passes() { "passes" } else { "FAILS" }
@@ -19,6 +25,9 @@ fn verdict_line(verdict: Verdict) -> Text {
 
 pub fn case_summary(verdicts: [Verdict]) -> Text {
   require not verdicts.is_empty()
+  claim result
+    == verdicts.flat_map(verdict => verdict_line(verdict).bytes)
+      + "Governing case: {verdicts[governing(verdicts)].case.name}\n".bytes
 
   var text = ""
   for verdict in verdicts { text.add(verdict_line(verdict)) }
@@ -31,6 +40,9 @@ fn case_report(verdict: Verdict) -> Text {
 }
 
 pub fn case_reports(verdicts: [Verdict]) -> Text {
+  // Each is written from its own verdict alone.
+  claim result == verdicts.flat_map(verdict => case_report(verdict).bytes)
+
   var text = ""
   for verdict in verdicts { text.add(case_report(verdict)) }
   text

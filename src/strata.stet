@@ -46,5 +46,16 @@ pub fn Strata.add(edit self, take layer: Layer) {
 
 // The same layers just after digging, before any that has an undrained strength can drain.
 pub fn Strata.undrained(self) -> Strata {
+  claim result.layers.size == @layers.size
+  claim every at, layer in @layers {
+    (before, after) = (layer.soil, result.layers[at].soil)
+    identical(result.layers[at].base, layer.base)
+      and if before.undrained_strength is some(strength) {
+        identical(after, Soil { ..before, cohesion: strength, friction: 0.0 })
+      } else {
+        identical(after, before)
+      }
+  }
+
   Strata { layers: @layers.map(layer => Layer { soil: layer.soil.undrained(), base: layer.base }) }
 }
