@@ -22,21 +22,18 @@ fn Stretch.wet_part(self) -> Stretch? {
   }
 }
 
-// The force in kN from the water on a span along one axis, and its moment about the centre. The
-// span's ends are measured from the centre.
-fn Stretch.force(self, from: F64, to: F64, radius: F64) -> Push {
+// The force from the water on a span along one axis, and its moment about the centre. The span's
+// length isn't measured from the centre, which can be so far off that it would lose precision.
+fn Stretch.force(self, from: F64, to: F64, centre: F64, radius: F64) -> Push {
   force = water_weight * (@from_depth + @to_depth) / 2.0 * (to - from)
   skew = water_weight * (@to_depth - @from_depth) * (to - from) * (to - from) / 12.0
-  Push { force, drive: -(force * (from + to) / 2.0 + skew) / radius }
+  arm = ((centre - from) + (centre - to)) / 2.0
+  Push { force, drive: (force * arm - skew) / radius }
 }
 
-fn Stretch.weight(self, arc: Arc) -> Push {
-  @force(@from.x - arc.centre.x, @to.x - arc.centre.x, arc.radius)
-}
+fn Stretch.weight(self, arc: Arc) -> Push { @force(@from.x, @to.x, arc.centre.x, arc.radius) }
 
-fn Stretch.thrust(self, arc: Arc) -> Push {
-  @force(@from.y - arc.centre.y, @to.y - arc.centre.y, arc.radius)
-}
+fn Stretch.thrust(self, arc: Arc) -> Push { @force(@from.y, @to.y, arc.centre.y, arc.radius) }
 
 fn bear(edit slice: Slice, arc: Arc, stretch: Stretch) {
   wet = stretch.wet_part() else return

@@ -170,3 +170,17 @@ test "a slope under level water has the factor of a dry one of the buoyant weigh
     none => expect found is none
   }
 }
+
+// The base is so steep that an error of a millionth in the slices' weight would show in the factor.
+test "a sliver off a vertical face of sand has the dry factor, however deep the water" {
+  (x, depth) = (each(0.0, 999_000.0), each(Depth.all).metres)
+  texts = [14.81, 5.0].map(weight => """
+    ground {x},0 {x + 8.0},0 {x + 8.0},-7 {x + 28.0},-7
+    layer sand weight {weight} cohesion 0 friction 35
+    base {x},-13 {x + 28.0},-13
+    """)
+  trial = Trial { left: 7.989, right: 11.0, bend: 0.01 }
+  expected = slip_of(texts[1], "", trial).factor
+  drowned = slip_of(texts[0], "ponded\nwater {x},{depth} {x + 28.0},{depth}", trial)
+  expect drowned.factor.is_near(expected, 0.005 * expected)
+}
