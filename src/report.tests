@@ -170,6 +170,34 @@ test "any shape of ground gets a report or has no solved circle, and none is unc
   load: Length,
   min_depth: Length,
 ) {
+  expect_a_report(section_of(odd_section(steps, cohesion, friction, water, load, min_depth)))
+}
+
+test "so does any shape of ground in an earthquake and under standing water" (
+  steps: [Step; 4],
+  cohesion: Length,
+  friction: Friction,
+  level: Length,
+  min_depth: Length,
+  quake: Length,
+) {
+  set_time_limit(120s)
+  expect_a_report(
+    in_case(
+      odd_section(steps, cohesion, friction, :zero, :middling, min_depth),
+      "ponded\nwater -1,{level.metres} 1e6,0\nquake {min(quake.metres / 10.0, 1.0)}",
+    )
+  )
+}
+
+fn odd_section(
+  steps: [Step],
+  cohesion: Length,
+  friction: Friction,
+  water: Length,
+  load: Length,
+  min_depth: Length,
+) -> Text {
   var ground = "ground -1,0 0,0", x = 0.0, y = 0.0
   for step in steps {
     x += step.run.metres
@@ -177,7 +205,7 @@ test "any shape of ground gets a report or has no solved circle, and none is unc
     ground.add(" {x},{y}")
   }
 
-  section = section_of("""
+  """
     {ground}
     layer peat weight 8 cohesion {cohesion.metres} friction {friction}
     base -1,0 {x},-3
@@ -188,7 +216,10 @@ test "any shape of ground gets a report or has no solved circle, and none is unc
     min-depth {min_depth.metres.clamp(0.01, 1000.0)}
     grid 2
     slices 10
-    """)
+    """
+}
+
+fn expect_a_report(section: Section) {
   tally = search(section)
   expect tally.unconverged == 0
   text = write(section, tally) else return
