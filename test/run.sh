@@ -21,10 +21,28 @@ expect_text() {
 expect_exit 0 "$PROGRAM" "$(dirname "$0")/../examples/road-cut.txt"
 expect_text out 'Lowest factor of safety: 1.'
 
+cases="$(dirname "$0")/../examples/design-cases.txt"
+expect_exit 5 "$PROGRAM" --summary "$cases"
+expect_text out 'Governing case: long-term'
+
+# The most slices under the deepest water. Dry, at 9.81 less, this slope's factor is 2.053.
+cat > deep <<END
+ground 0,10 20,10 40,0 60,0
+layer clay weight 20 cohesion 10 friction 25
+base 0,-9 60,-9
+slices 1000
+case deep required 2.05
+water 0,1000000 60,1000000
+ponded
+END
+expect_exit 0 "$PROGRAM" deep
+expect_text out 'Lowest factor of safety: 2.053'
+
 # A report that couldn't be written mustn't pass for a finished one.
 if [ -c /dev/full ]; then
   expect_exit 3 sh -c '"$PROGRAM" "$1" > /dev/full' sh "$(dirname "$0")/../examples/road-cut.txt"
   expect_text err 'the output is incomplete'
+  expect_exit 3 sh -c '"$PROGRAM" --summary "$1" > /dev/full' sh "$cases"
 fi
 
 echo 'grund 0,0 1,1' > in
