@@ -232,7 +232,6 @@ fn read_design(rows: [Row]) -> Design {
   claim if fails and Strata.add failed _ { has_crossing(rows) }
 
   end = next_case(rows, 0)
-  proof crossing_is_in_common_rows(rows, end)
   common = read_rows(rows[..end])
   cases = read_cases(common, rows)
   Design { section: common.finish(), cases }

@@ -131,9 +131,3 @@ spec fn has_only_cases(rows: [Row], from: Int, end: Int) -> Bool {
     and end <= rows.size
     and every at in from..end { begins(rows[at], "case") or fits_in_a_case(rows[at]) }
 }
-
-proof fn crossing_is_in_common_rows(rows: [Row], end: Int) {
-  require 0 <= end <= rows.size
-  claim if has_crossing(rows[..end]) { has_crossing(rows) }
-  claim if has_crossing(rows) and has_only_cases(rows, end, rows.size) { has_crossing(rows[..end]) }
-}
