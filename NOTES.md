@@ -23,7 +23,8 @@
 - Coordinates are rounded to the millimetre, and lie within 1,000,000 m of 0.
 - Lines end in LF or CR LF. Any other line break inside a line is refused, even in a comment.
 - Unit weights run from 0.01 to 1000, friction from 0 to 89, cohesion and loads from 0 to 1,000,000,
-  and `min-depth` from 0.01 to 1000. A saturated weight can't be less than the plain one.
+  and `min-depth` from 0.01 to 1000. A saturated weight can't be less than the plain one. An
+  undrained strength is limited like cohesion.
 - The ground's outline isn't a soil boundary, so a base may come out through it.
 - Bases that cross are refused even where they cross above the ground, or beyond its ends, or only
   after rounding.
