@@ -164,10 +164,10 @@ test "a slope under level water has the factor of a dry one of the buoyant weigh
 ) {
   set_time_limit(120s)
   (drowned, dry) = seabed.sections(1.0)
-  found = search(drowned).weakest?.factor
-  match search(dry).weakest?.factor {
-    some(expected) => expect found is some(factor) and factor.is_near(expected, 0.005 * expected)
-    none => expect found is none
+  (found, expected) = (search(drowned).weakest?.factor, search(dry).weakest?.factor)
+  expect (found is none) == (expected is none)
+  if found is some(factor) and expected is some(dry_factor) {
+    expect factor.is_near(dry_factor, 0.005 * dry_factor)
   }
 }
 
