@@ -1,10 +1,9 @@
 # Notes
 
 ## Open questions about the spec
-- **Which way does an earthquake push a mass that has no turning of its own,** as under level
-  ground? Taken as both ways, keeping the lower factor. Any other mass is pushed only the way that
-  adds to its turning, as the ticket says, even where the other way would give a lower factor.
-- **Is `required 1.300` within "two decimals at most"?** Taken as yes, since it's exactly 1.30.
+- **Is `min-area` an edge of the search?** The ticket doesn't say. Taken as yes, like `min-depth`,
+  because of rule 5: a circle that's only just large enough gets a warning, since a slightly smaller
+  one may be weaker. A separate small slip that's left out, such as a ditch's, gets none.
 
 ## Rules that must always hold
 1. The circle I'm shown has the lowest factor of all the circles that were solved.
@@ -18,6 +17,9 @@
 8. A case's report is the same whatever other cases the file has, in any order.
 9. Without an earthquake, a slope wholly under level standing water has, within 0.5%, the factor of
    a dry one whose unit weights are its saturated ones less 9.81, however deep the water.
+10. The circle I'm shown never has less soil above it than the `min-area` that applies.
+11. A file without `min-area` keeps the reports, exit code and speed that it had before that line
+    was added.
 
 ## Other rules
 - Coordinates are rounded to the millimetre, and lie within 1,000,000 m of 0.
@@ -43,21 +45,28 @@
   presses at right angles on the mass's surface by 9.81 kPa for each metre of depth. If the water
   table steps at a vertical face, the level on the open side presses on it.
 - `quake K` pushes each slice by K times its soil's weight, at that soil's centre of gravity, all
-  the way that adds to the turning from soil, loads and standing water together.
+  the way that adds to the turning from soil, loads and standing water together. It does so even
+  where the other way would give a lower factor. A mass with no turning of its own, as under level
+  ground, is pushed both ways, and the lower factor is kept.
 - With `undrained`, a layer that has an undrained strength has it as its cohesion, and no friction.
 - A circle is invalid if it leaves the ground between its ends, cuts the last base, is thinner than
   `min-depth` or narrower than 1 cm, or is balanced to within 0.1% so that nothing drives it. One
   whose radius is over 1,000,000 km is counted as too thin.
+- A circle is also invalid if its area is less than `min-area`, but not if it's equal. It counts as
+  too small unless it leaves the ground, cuts the last base or is too thin, even if nothing drives it.
+- A circle's area is that of the soil between the arc itself and the ground, so `slices` doesn't
+  change it. It's printed to the nearest 0.01 m², and compared with `min-area` unrounded.
 - An earthquake's push counts as driving a circle. Under standing water, the 0.1% is of the soil's
   buoyant weight, so the water's depth doesn't change it.
 - A circle whose m-alpha is below 0.2 is kept, with a warning.
 - A mass that no positive factor can balance is solved, with the factor 0.
 - The printed factor is rounded down. Of two circles with the same factor, the first tried is kept.
 - The search's edges are the ends of the ground, the limits of `left-end` and `right-end`, the last
-  base, `min-depth`, the 1 cm limit on width, and the flattest and deepest arcs. Within 1 cm counts
-  as at the edge. An end is measured by its x, so all of a vertical step at a limit is at the edge.
-  The last base counts whether it's below the circle or beside it, as a wall of rock is. A radius
-  of half the largest counts as the flattest arc.
+  base, `min-depth`, `min-area`, the 1 cm limit on width, and the flattest and deepest arcs. Within
+  1 cm counts as at the edge. An end is measured by its x, so all of a vertical step at a limit is at
+  the edge. The last base counts whether it's below the circle or beside it, as a wall of rock is. A
+  radius of half the largest counts as the flattest arc. For `min-area`, the margin is a strip 1 cm
+  thick and as long as the straight line between the circle's ends.
 - A range that leaves out part of the ground is only warned of if the circle is at its limit.
 - There's also a warning if any circle was unconverged. Warnings are part of the report.
 - A circle that refining comes back to is tried, and counted, again.
@@ -66,6 +75,7 @@
   its factor is at least the required one, whatever its warnings.
 - The first case with no solved circle governs. Otherwise the lowest unrounded factor over its
   required one does, and the first on a tie.
+- A required factor may end in zeros past its two decimals, as `required 1.300` does.
 - Names of cases that differ only in capitals are different. One with a control character is refused.
 - A run that exits with 4 or 5 also says why on standard error.
 - A file that's refused exits with 1, even if it has no cases and `--summary` was given.
