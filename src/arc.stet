@@ -60,6 +60,38 @@ pub fn Arc.depth_below(self, line: Outline) -> F64 {
   depth
 }
 
+// The area between the arc and its chord.
+fn Arc.segment_area(self) -> F64 {
+  sweep =
+    2.0 * @left.distance_to(@right).atan2(2.0 * @centre.distance_to(@left.toward(@right, 0.5)))
+
+  // For a flat arc the subtraction would leave mostly rounding, so this uses the sine's series.
+  excess = if sweep < 0.01 {
+    sweep.powi(3) / 6.0 - sweep.powi(5) / 120.0
+  } else {
+    sweep - sweep.sin()
+  }
+
+  @radius * @radius * excess / 2.0
+}
+
+// The area between the arc and a line that's above it from end to end.
+pub fn Arc.area_below(self, line: Outline) -> F64 {
+  chord_slope = (@right.y - @left.y) / (@right.x - @left.x)
+  var above_chord = 0.0
+  for i in line.segment_at(@left.x)..=line.segment_at(@right.x) {
+    (from, to) = (line.point(i), line.point(i + 1))
+    (low, high) = (max(from.x, @left.x), min(to.x, @right.x))
+    if low >= high { continue }
+
+    x = (low + high) / 2.0
+    height = from.toward(to, (x - from.x) / (to.x - from.x)).y
+    above_chord += (high - low) * (height - @left.y - chord_slope * (x - @left.x))
+  }
+
+  above_chord + @segment_area()
+}
+
 fn Arc.distance_to(self, point: Point) -> F64 {
   angle = (point.x - @centre.x).atan2(@centre.y - point.y)
   if @angle_at(@left.x) <= angle <= @angle_at(@right.x) {

@@ -1,3 +1,4 @@
+import math { pi }
 import ./samples { line }
 
 const west = Point { x: -5.0, y: 0.0 }
@@ -29,6 +30,26 @@ test "a bend is found that touches a line, if there is one" {
   expect Arc(west, east, bend).height_at(0.0).is_near(-2.0, slack)
   expect bend_reaching(west, east, level(-6.0), 0.0) is none
   expect bend_reaching(west, east, level(1.0), 0.0) is none
+}
+
+test "the area is a half circle's, with a mound added, a trench taken off and nothing for a wall" {
+  (middle, extra) = each<(List<(F64, F64)>, F64)>(
+    ([(1.0, 0.0)], 0.0),
+    ([(-1.0, 0.0), (0.0, 30.0), (1.0, 0.0)], 30.0),
+    ([(-1.0, 0.0), (-1.0, -2.0), (1.0, -2.0), (1.0, 0.0)], -4.0),
+    ([(1.0, 0.0), (1.0, 7.0), (1.0, 0.0)], 0.0),
+    ([(-5.0, 0.0), (-5.0, 2.0), (5.0, 2.0), (5.0, 0.0)], 20.0),
+  )
+  ground = line([(-9.0, 0.0)] + middle + [(9.0, 0.0)])
+  expect Arc(west, east, deepest).area_below(ground).is_near(12.5 * pi + extra, 1e-9)
+}
+
+// A flat arc is nearly a parabola, whose area is two thirds of its chord times its sag.
+test "a sliver off an enormous cliff has a precise area" {
+  (top, foot) = (Point { x: 0.0, y: 9000.0 }, Point { x: 9.0, y: 0.0 })
+  arc = Arc(top, foot, flattest)
+  expected = top.distance_to(foot).powi(3) / (12.0 * arc.radius)
+  expect arc.area_below(line([(0.0, 9000.0), (9.0, 0.0)])).is_near(expected, 1e-9 * expected)
 }
 
 type Percent = Int where 1 <= it <= 100

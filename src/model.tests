@@ -14,6 +14,23 @@ pub fn height(line: Outline, x: F64) -> F64 {
   panic("x is on the line")
 }
 
+// The area of the soil above a circle, from x = left to x = right. No strip has a corner in it.
+pub fn area(section: Section, cx: F64, cy: F64, radius: F64, left: F64, right: F64) -> F64 {
+  ground = section.ground.outline
+  var edges = List.filled_by(4001, i => left + (right - left) * F64(i) / 4000.0)
+  edges.append(ground.vertices.map(corner => F64(corner.x) / 1000.0).filter(x => left < x < right))
+  edges.sort_by(x => x)
+
+  var total = 0.0
+  for i in 1..edges.size {
+    (x, width) = ((edges[i - 1] + edges[i]) / 2.0, edges[i] - edges[i - 1])
+    if width < 1e-9 { continue }
+    total += width * (height(ground, x) - cy + (radius * radius - (x - cx) * (x - cx)).sqrt())
+  }
+
+  total
+}
+
 data Strip {
   alpha: F64,
   vertical: F64,

@@ -122,6 +122,20 @@ test "on any two faces, with steps, water and loads, a circle's outcome matches 
   expect_model_agrees(section_of(site.text()), trial)
 }
 
+test "on any two faces, a circle's area matches the model's" (
+  site: Site,
+  left: Metres,
+  length: Metres,
+  percent: Percent,
+) {
+  section = section_of(site.text())
+  start = 0.3 + 2.0 * F64(left)
+  (from, to) = ends(section, start, start + 12.0 + 2.5 * F64(length)) else panic("they're apart")
+  arc = Arc(from, to, F64(percent) / 100.0)
+  expected = model.area(section, arc.centre.x, arc.centre.y, arc.radius, from.x, to.x)
+  expect arc.area_below(section.ground.outline).is_near(expected, 1e-4)
+}
+
 test "a circle that passes a tenth of a millimetre over the toe leaves the ground" {
   section = section_of("""
     ground 0,0 10,0 17,-7 27,-7 34,-14 50,-14
