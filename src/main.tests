@@ -271,3 +271,78 @@ test "a case's report is the same whatever other cases there are, in any order" 
     }
   })
 }
+
+// A 10 m cut, with a ditch beyond its toe.
+const ditched = """
+  ground 0,10 20,10 42,0 56,0 56.3,-1.5 57.3,-1.5 57.6,0 70,0
+  layer clay weight 19 cohesion 4 friction 27
+  base 0,-12 70,-12
+
+  """
+
+test "min-area leaves out a ditch, so that the cut's own slip is found" with scenarios {
+  expect_summary(
+    ditched + "min-area 20\ncase overall required 1.5",
+    0,
+    "overall: 1.51, required 1.50, passes\nGoverning case: overall",
+  )
+}
+
+test "a shared min-area leaves out a step in every case" with scenarios {
+  expect_summary(
+    """
+      ground 0,11 6,11 6,10 30,10 50,0 75,0
+      layer sand weight 18 cohesion 0 friction 34
+      base 0,10 75,10
+      layer clay weight 19 saturated 20 cohesion 11.06 friction 23
+      base 0,-12 75,-12
+      min-area 10
+      case long-term required 1.5
+      case earthquake required 1.1
+      quake 0.1
+      """,
+    0,
+    """
+      long-term: 1.59, required 1.50, passes
+      earthquake: 1.28, required 1.10, passes
+      Governing case: long-term
+      """,
+  )
+}
+
+test "min-area may come before the ground" with scenarios {
+  expect_summary(
+    """
+      min-area 12.5
+      ground 0,0 24,0 44,10 64,10 64,11.5 70,11.5
+      layer silt weight 19 saturated 20 cohesion 5.1 friction 28
+      base 0,-12 70,-12
+      case dry required 1.5
+      case wet required 1.35
+      water 0,0 24,0 44,5.06 70,6
+      """,
+    5,
+    """
+      dry: 1.52, required 1.50, passes
+      wet: 1.31, required 1.35, FAILS
+      Governing case: wet
+      """,
+  )
+}
+
+test "when no circle is large enough there are counts, but no factor" with scenarios {
+  with_tool(() => {
+    result = run_command("-", input: slope + "min-area 900")
+    expect result.exit_code == 4 and result.stdout.starts_with("Circles tried: ")
+    expect result.stdout.ends_with(" are too small\n")
+  })
+}
+
+test "a wrong min-area refuses the file" with scenarios {
+  with_tool(() => {
+    expect run_command("-", input: ditched + "min-depth 1\nmin-area 0") == CommandResult {
+      exit_code: 1,
+      stderr: "slope: line 5: min-area has to be a number from 0.01 to 1000000, not '0'\n",
+    }
+  })
+}

@@ -78,6 +78,7 @@ fn Draft.read_line(edit self, line: Int, keyword: Str, values: [Str]) {
     "left-end" => @settings.left_end = @read_span(line, values)
     "right-end" => @settings.right_end = @read_span(line, values)
     "min-depth" => @settings.min_depth = words.number(keyword, only(values), 0.01, 1000.0)
+    "min-area" => @settings.min_area = words.number(keyword, only(values), 0.01, 1e6)
     "slices" => @settings.slices = words.whole_number(keyword, only(values), 10, 1000)
     "grid" => @settings.grid = words.whole_number(keyword, only(values), 2, 1000)
     "iterations" => @settings.iterations = words.whole_number(keyword, only(values), 1, 1000)

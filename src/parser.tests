@@ -28,6 +28,7 @@ test "every part of the format is read" {
     left-end from 0 to 10
     right-end from 20 to 20
     min-depth 1.5
+    min-area 12.5
     slices 12
     grid 8
     iterations 50
@@ -47,6 +48,7 @@ test "every part of the format is read" {
     left_end: Span { low: 0.0, high: 10.0 },
     right_end: Span { low: 20.0, high: 20.0 },
     min_depth: 1.5,
+    min_area: 12.5,
     slices: 12,
     grid: 8,
     iterations: 50,
@@ -122,6 +124,8 @@ test "a line that can't be understood is refused" {
     ("load -5 from 1 to 3", "a load has to be a number from 0 to 1000000, not '-5'"),
     ("load 5 1 3", "expected 'load PRESSURE from X to X'"),
     ("right-end 1 3", "expected 'from X to X'"),
+    ("min-area", "expected one number"),
+    ("min-area 20 m2", "expected one number"),
     ("slices 20 30", "expected one number"),
     ("slices 20.5", "slices has to be a whole number from 10 to 1000, not '20.5'"),
     ("min-depth nan", "min-depth has to be a number from 0.01 to 1000, not 'nan'"),
@@ -186,6 +190,7 @@ test "a second setting is refused, and doesn't replace the first" {
     "left-end from 0 to 9",
     "right-end from 9 to 30",
     "min-depth 1",
+    "min-area 1",
     "slices 20",
     "grid 20",
     "iterations 20",
@@ -196,6 +201,7 @@ test "a second setting is refused, and doesn't replace the first" {
 test "a number is accepted at each of its limits, and refused just past it" {
   (line, allowed, refused) = each(
     ("min-depth N", ["0.01", "1000"], ["0.009", "1000.1"]),
+    ("min-area N", ["0.01", "1000000"], ["0", "0.009", "1000000.1", "nan", "inf"]),
     ("slices N", ["10", "1000"], ["9", "1001"]),
     ("grid N", ["2", "1000"], ["1", "1001"]),
     ("iterations N", ["1", "1000"], ["0", "1001"]),
@@ -222,6 +228,7 @@ test "settings that are left out have the defaults in README.md" {
     left_end: none,
     right_end: none,
     min_depth: 0.5,
+    min_area: none,
     slices: 30,
     grid: 30,
     iterations: 100,

@@ -53,7 +53,7 @@ spec fn has_crossing(rows: [Row]) -> Bool {
 spec fn is_blank_or_known(row: Row) -> Bool {
   row.size == 0
     or row[0] is "ground" | "layer" | "base" | "water" | "load" | "left-end" | "right-end"
-      | "min-depth" | "slices" | "grid" | "iterations"
+      | "min-depth" | "min-area" | "slices" | "grid" | "iterations"
 }
 
 // In the first `end` rows, one gives this outline after the keyword, or none does if there's none.

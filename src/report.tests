@@ -118,6 +118,17 @@ test "the report has the tally's own circle and counts" {
   ]
 }
 
+test "the circles that are too small are counted last" {
+  section = section_of(slope + clay + "min-area 20")
+  var tally = Tally.new()
+  for (left, right) in [(2.0, 12.0), (2.0, 2.0), (0.0, 20.0), (25.0, 30.0)] {
+    _ = tally.try_circle(section, Trial { left, right, bend: 0.5 })
+  }
+
+  expect counts(tally).lines()[1]
+    == "Invalid: 1 are too thin, 1 have nothing to drive them, 2 are too small"
+}
+
 test "each warning is given when it applies, and not otherwise" {
   expect not report_on(slope + clay + "water 0,5 30,5 40,0 60,0").contains("Warning")
   expect report_on(slope + clay + "left-end from 0 to 9")

@@ -13,6 +13,7 @@ pub data Settings {
   left_end: Span? = none,   // where a circle's left end may be, if not anywhere
   right_end: Span? = none,  // the same, for its right end
   min_depth: F64 = 0.5,     // a sliding mass has to be this many metres deep somewhere
+  min_area: F64? = none,    // and have this many square metres of soil
   slices: Int = 30,         // the fewest that a mass is cut into
   grid: Int = 30,           // the steps along the ground for each end, before refining
   iterations: Int = 100,    // the most that one circle gets

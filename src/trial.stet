@@ -15,6 +15,7 @@ pub table Invalid | description: Str {
   cuts_firm_base  | "cut the firm base"
   too_thin        | "are too thin"
   balanced        | "have nothing to drive them"
+  too_small       | "are too small"
 }
 
 pub type Direction = left | right
@@ -51,7 +52,12 @@ fn leaves_ground(section: Section, trial: Trial, arc: Arc) -> Bool {
   false
 }
 
-// Whether a circle is too narrow, too flat or too thin for the search, or cuts the firm base.
+pub fn is_large_enough(section: Section, arc: Arc) -> Bool {
+  least = section.settings.min_area else return true
+  arc.area_below(section.ground.outline) >= least
+}
+
+// Whether a circle is too narrow, flat, thin or small for the search, or cuts the firm base.
 pub spec fn breaks_a_limit(section: Section, trial: Trial) -> Bool {
   (from, to) = (section.ground.point_at(trial.left), section.ground.point_at(trial.right))
   if to.x - from.x < 0.01 or not (from.x < to.x) { return true }
@@ -59,6 +65,8 @@ pub spec fn breaks_a_limit(section: Section, trial: Trial) -> Bool {
   arc.radius > 1e9
     or arc.depth_below(section.ground.outline) < section.settings.min_depth - 1e-6
     or arc.depth_below(section.firm_base()) > 1e-6
+    or (section.settings.min_area is some(least)
+      and not (arc.area_below(section.ground.outline) >= least))
 }
 
 pub fn analyse(section: Section, trial: Trial) -> Outcome {
@@ -85,6 +93,8 @@ pub fn analyse(section: Section, trial: Trial) -> Outcome {
   if arc.depth_below(section.ground.outline) < section.settings.min_depth - slack {
     return :invalid(:too_thin)
   }
+
+  if not is_large_enough(section, arc) { return :invalid(:too_small) }
 
   slices = slicing.cut(section, arc)
   turning = slices.sum(slice => slice.turning())

@@ -23,6 +23,29 @@ test "each kind of invalid circle is told apart" {
   expect outcome(2.0, 12.0, 0.5) is :invalid(:balanced)
 }
 
+test "a circle is too small only if it's nothing else, other than undriven" {
+  vast = "min-area 1000000"
+  expect outcome(10.0, 45.0, 0.05, vast) is :invalid(:leaves_ground)
+  expect outcome(10.0, 45.0, 0.9, vast) is :invalid(:cuts_firm_base)
+  expect outcome(52.0, 56.0, 0.1, vast) is :invalid(:too_thin)
+  expect outcome(52.0, 56.0, 0.1, "min-area 0.01") is :invalid(:too_thin)
+  expect outcome(2.0, 12.0, 0.5, vast) is :invalid(:too_small)
+  expect outcome(2.0, 12.0, 0.5, "min-area 0.01") is :invalid(:balanced)
+  expect outcome(10.0, 30.0, 0.3, vast) is :invalid(:too_small)
+}
+
+test "a circle of exactly min-area is large enough, and loads and water add nothing to it" {
+  (trial, lines) = (
+    Trial { left: 10.0, right: 30.0, bend: 0.3 },
+    each("", "load 500 from 0 to 70", "ponded\nwater 0,50 70,50"),
+  )
+  dry = section_of(bank)
+  area = slip_of(dry, trial).arc.area_below(dry.ground.outline)
+  expect analyse(in_case("{bank}min-area {area}", lines), trial) is :solved(_)
+  expect analyse(in_case("{bank}min-area {F64.from_bits(area.bits() + 1)}", lines), trial)
+    is :invalid(:too_small)
+}
+
 test "a mass slides down whichever face it's on" {
   expect outcome(10.0, 30.0, 0.3) is :solved(Slip { direction: :right, .. })
   expect outcome(10.0, 26.0, 0.3) is :solved(Slip { direction: :right, .. })
