@@ -1,6 +1,6 @@
 // A section, and the design cases in which it has to hold.
 import ./outline { Outline }
-import ./section { Load, Section }
+import ./section { Load, Section, Settings }
 
 pub type Hundredths = Decimal(2)
 
@@ -16,6 +16,7 @@ pub data Case {
   is_undrained: Bool = false,
   quake: F64? = none,
   is_ponded: Bool = false,
+  min_area: F64? = none,
 }
 
 pub data Design { section: Section, cases: List<Case> }
@@ -26,6 +27,7 @@ pub fn Case.applied_to(self, section: Section) -> Section {
     strata: if @is_undrained { section.strata.undrained() } else { section.strata },
     water: @water else section.water,
     loads: section.loads + @loads,
+    settings: Settings { ..section.settings, min_area: @min_area else section.settings.min_area },
     quake: @quake,
     is_ponded: @is_ponded,
   }

@@ -239,7 +239,8 @@ test "a setting inside a case, or ponded with no water table, refuses the whole 
   (cases, message) = each(
     (
       "case long-term required 1.5\nload 10 from 5 to 15\nmin-depth 2\n",
-      "line 6: a case can only hold water, load, undrained, quake and ponded, not 'min-depth'",
+      "line 6: a case can only hold water, load, min-area, undrained, quake and ponded,"
+        + " not 'min-depth'",
     ),
     (
       "case wet required 1.3\nwater 0,4 60,4\nponded\ncase flood required 1.3\nponded\nload 10 from 5 to 15\n",
@@ -257,7 +258,7 @@ test "a case's report is the same whatever other cases there are, in any order" 
   common = slope.replace("friction 25", "friction 25 undrained 40") + "water 0,2 60,2\nslices 10\n"
   cases = [
     "case a required 1\nundrained\nload 30 from 10 to 20\n",
-    "case b required 1\nwater 0,6 60,6\nponded\nquake 0.1\n",
+    "case b required 1\nwater 0,6 60,6\nponded\nquake 0.1\nmin-area 200\n",
     "case c required 1\n",
   ]
   with_tool(() => {
@@ -344,5 +345,69 @@ test "a wrong min-area refuses the file" with scenarios {
       exit_code: 1,
       stderr: "slope: line 5: min-area has to be a number from 0.01 to 1000000, not '0'\n",
     }
+  })
+}
+
+test "one run holds the cut and its ditch to different factors" with scenarios {
+  expect_summary(
+    ditched + "case overall required 1.5\nmin-area 20\ncase ditch required 1.1",
+    5,
+    """
+      overall: 1.51, required 1.50, passes
+      ditch: 1.03, required 1.10, FAILS, 1 warning
+      Governing case: ditch
+      """,
+  )
+}
+
+test "a case's min-area may be smaller than the shared one" with scenarios {
+  expect_summary(
+    """
+      ground 0,8 25,8 41,0 65,0
+      layer clay weight 19 saturated 20 cohesion 12 friction 22
+      base 0,-12 65,-12
+      load 151 from 23.5 to 24.5
+      min-area 5000
+      case pad required 1.2
+      min-area 1
+      case whole required 1.3
+      """,
+    4,
+    """
+      pad: 1.12, required 1.20, FAILS
+      whole: no circle solved
+      Governing case: whole
+      """,
+  )
+}
+
+test "standing water doesn't make a circle large enough" with scenarios {
+  expect_summary(
+    """
+      ground 0,10 20,10 40,0 60,0
+      layer clay weight 19 saturated 20 cohesion 10 friction 25
+      base 0,-9 60,-9
+      water 0,200 60,200
+      case drowned required 1.5
+      ponded
+      min-area 20
+      case vast required 1.5
+      min-area 900
+      ponded
+      """,
+    4,
+    """
+      drowned: 2.05, required 1.50, passes
+      vast: no circle solved
+      Governing case: vast
+      """,
+  )
+}
+
+test "a second min-area in one case refuses the file" with scenarios {
+  with_tool(() => {
+    lines = "min-area 5\ncase overall required 1.5\nmin-area 20\nquake 0.1\nmin-area 30\n"
+    expect run_command("-", input: ditched + lines)
+      == CommandResult { exit_code: 1, stderr: "slope: line 8: min-area is given twice\n" }
   })
 }

@@ -347,3 +347,17 @@ test "ponded is given once, by itself, in a case that has a water table" {
   expect refusal("{plain}{case}{water}ponded\ncase b required 1\nponded\nload 10 from 5 to 15")
     == "8: ponded needs a water table"
 }
+
+test "a case's min-area replaces the shared one, in that case alone" {
+  (line, common) = each(("", none), ("min-area 5\n", some(5.0)))
+  cases = "case a required 1\nmin-area 20\ncase b required 1\ncase c required 1\nmin-area 1"
+  design = parse(plain + "min-depth 2\n" + line + cases)
+  expect design.cases.map(case => case.applied_to(design.section).settings)
+    == [some(20.0), common, some(1.0)].map(min_area => Settings { min_depth: 2.0, min_area })
+}
+
+test "a case's min-area is limited like the shared one" {
+  word = each("0.009", "1000000.1", "large")
+  expect refusal(plain + "case a required 1\nmin-area {word}")
+    == "5: min-area has to be a number from 0.01 to 1000000, not '{word}'"
+}

@@ -10,7 +10,8 @@ fn next_case(rows: [Row], from: Size) -> Size {
   from + (later.find_where(row => row.first() == "case") else later.size)
 }
 
-// The draft gathers the case's own water and loads, which are written just as the shared ones are.
+// The draft gathers the case's own water, loads and min-area, which are written just as the shared
+// ones are.
 type CaseDraft {
   own: Draft = Draft {},
   is_undrained: Bool = false,
@@ -27,7 +28,7 @@ spec fn CaseDraft.knows_what_it_has(self) -> Bool {
 
 fn CaseDraft.read_line(edit self, common: Draft, line: Int, keyword: Str, values: [Str]) {
   match keyword {
-    "water" | "load" => @own.read_line(line, keyword, values)
+    "water" | "load" | "min-area" => @own.read_line(line, keyword, values)
     "undrained" => {
       @read_switch(keyword, values)
       if common.strata.layers.all(layer => layer.soil.undrained_strength is none) {
@@ -45,7 +46,8 @@ fn CaseDraft.read_line(edit self, common: Draft, line: Int, keyword: Str, values
       @ponded_line = line
     }
     else => fail Mistake {
-      message: "a case can only hold water, load, undrained, quake and ponded, not '{keyword}'",
+      message: "a case can only hold water, load, min-area, undrained, quake and ponded,"
+        + " not '{keyword}'",
     }
   }
 }
@@ -112,6 +114,7 @@ fn read_case(common: Draft, rows: [Row], start: Size) -> Case {
     is_undrained: draft.is_undrained,
     quake: draft.quake,
     is_ponded: draft.ponded_line is not none,
+    min_area: draft.own.settings.min_area,
   }
 }
 

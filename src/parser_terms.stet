@@ -78,7 +78,7 @@ spec fn gives_section(rows: [Row], section: Section) -> Bool {
 }
 
 spec fn fits_in_a_case(row: Row) -> Bool {
-  row.size == 0 or row[0] is "water" | "load" | "undrained" | "quake" | "ponded"
+  row.size == 0 or row[0] is "water" | "load" | "min-area" | "undrained" | "quake" | "ponded"
 }
 
 fn heading_on(row: Row) -> (Text, Required)? {
