@@ -62,6 +62,11 @@ fn summary(slip: Slip) -> Text {
     """
 }
 
+fn area_line(section: Section, slip: Slip) -> Text {
+  if section.settings.min_area is none { return "" }
+  "Area: {fixed(slip.arc.area_below(section.ground.outline), 2)} m2\n"
+}
+
 fn is_under_water(section: Section) -> Bool {
   water = section.water else return false
   water.find_rise_above(section.ground.outline) is not none
@@ -233,18 +238,22 @@ fn slice_table(section: Section, slip: Slip) -> Text {
 pub fn write(section: Section, tally: Tally) -> Text? {
   claim (result is none) == (tally.weakest is none)
 
-  // It has the weakest circle, the counts and every warning, and then that circle's slices and
-  // drawing.
+  // It has the weakest circle, its area if that's limited, the counts and every warning, and then
+  // that circle's slices and drawing.
   claim if tally.weakest is some(slip) {
     result is some(text)
       and text
         == summary(slip)
+          + area_line(section, slip)
           + counts(tally)
           + warning_lines(warnings(section, tally, slip))
           + "\n{slice_table(section, slip)}\n{drawing.draw(section, slip.arc)}"
   }
 
   slip = try tally.weakest
-  text = summary(slip) + counts(tally) + warning_lines(warnings(section, tally, slip))
+  text = summary(slip)
+    + area_line(section, slip)
+    + counts(tally)
+    + warning_lines(warnings(section, tally, slip))
   "{text}\n{slice_table(section, slip)}\n{drawing.draw(section, slip.arc)}"
 }

@@ -118,6 +118,18 @@ test "the report has the tally's own circle and counts" {
   ]
 }
 
+// The chord cuts a triangle of 50 m2 off the slope, and the arc hangs 109.82 m2 below the chord.
+test "with min-area, the circle's area follows its ends" {
+  section = section_of(slope + clay + "min-area 20")
+  var tally = Tally.new()
+  _ = tally.try_circle(section, Trial { left: 10.0, right: 20.0 + 500.0.sqrt(), bend: 0.5 })
+  expect (write(section, tally) else "").lines()[2..5] == [
+    "Slip: from (10.000, 10.000) to (40.000, 0.000), sliding right",
+    "Area: 159.82 m2",
+    "Circles tried: 1 = 1 solved + 0 invalid + 0 unconverged",
+  ]
+}
+
 test "the circles that are too small are counted last" {
   section = section_of(slope + clay + "min-area 20")
   var tally = Tally.new()
