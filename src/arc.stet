@@ -25,6 +25,8 @@ pub fn Arc.new(left: Point, right: Point, bend: Bend) -> Arc {
   Arc { left, right, centre, radius: centre.distance_to(left) }
 }
 
+pub fn Arc.chord(self) -> F64 { @left.distance_to(@right) }
+
 // How far the arc is below its centre. At a vertical end, rounding can put x just outside it.
 fn Arc.drop_at(self, x: F64) -> F64 {
   max((@radius - (x - @centre.x)) * (@radius + (x - @centre.x)), 0.0).sqrt()
@@ -62,8 +64,7 @@ pub fn Arc.depth_below(self, line: Outline) -> F64 {
 
 // The area between the arc and its chord.
 fn Arc.segment_area(self) -> F64 {
-  sweep =
-    2.0 * @left.distance_to(@right).atan2(2.0 * @centre.distance_to(@left.toward(@right, 0.5)))
+  sweep = 2.0 * @chord().atan2(2.0 * @centre.distance_to(@left.toward(@right, 0.5)))
 
   // For a flat arc the subtraction would leave mostly rounding, so this uses the sine's series.
   excess = if sweep < 0.01 {

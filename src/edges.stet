@@ -11,6 +11,7 @@ pub table Edge    | description: Str {
   right_end_range | "its right end is at a limit of right-end. Widen that range."
   firm_base       | "it touches the last layer's base. If that isn't rock, describe what's below."
   min_depth       | "it's as thin as min-depth allows. A thinner slip may be weaker."
+  min_area        | "it's as small as min-area allows. A smaller slip may be weaker."
   narrowest_arc   | "it's as narrow as a circle may be. A thinner sliver may be weaker."
   flattest_arc    | "it's the flattest arc that's tried. A plane slide may be weaker."
   deepest_arc     | "it's vertical at its upper end. An overhanging circle may be weaker."
@@ -35,6 +36,8 @@ fn Edge.is_reached(self, section: Section, slip: Slip) -> Bool {
     :firm_base => slip.arc.depth_below(section.firm_base()) >= -length_margin
       or slip.arc.gap_to(section.firm_base()) <= length_margin
     :min_depth => slip.arc.depth_below(ground) <= settings.min_depth + length_margin
+    :min_area => settings.min_area is some(least)
+      and slip.arc.area_below(ground) <= least + length_margin * slip.arc.chord()
     :narrowest_arc => slip.arc.right.x - slip.arc.left.x <= narrowest + length_margin
     :flattest_arc => trial.bend <= flattest + bend_margin or slip.arc.radius >= largest_radius / 2.0
     :deepest_arc => trial.bend >= deepest - bend_margin
@@ -56,6 +59,8 @@ pub spec fn is_at(edge: Edge, section: Section, slip: Slip) -> Bool {
     :firm_base =>
       arc.depth_below(section.firm_base()) >= -0.01 or arc.gap_to(section.firm_base()) <= 0.01
     :min_depth => arc.depth_below(section.ground.outline) <= settings.min_depth + 0.01
+    :min_area => settings.min_area is some(least)
+      and arc.area_below(section.ground.outline) <= least + 0.01 * arc.chord()
     :narrowest_arc => arc.right.x - arc.left.x <= 0.02
     :flattest_arc => trial.bend <= 0.011 or arc.radius >= 5e8
     :deepest_arc => trial.bend >= 0.999

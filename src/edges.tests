@@ -44,6 +44,22 @@ test "soft clay slides on the firm base, and sand slides at the surface" {
     .has(:min_depth)
 }
 
+// The weakest circle of all has about 66 m2.
+test "min-area is an edge only if it holds the circle back" {
+  expect edges_of(soil + slope + "min-area 60") == []
+  expect edges_of(soil + slope + "min-area 120") == [:min_area]
+}
+
+test "the margin at min-area is a strip 1 cm thick along the chord" {
+  section = section_of(soil + slope)
+  var tally = Tally.new()
+  _ = tally.try_circle(section, Trial { left: 10.0, right: 20.0 + 500.0.sqrt(), bend: 0.5 })
+  slip = tally.weakest else panic("the circle is solved")
+  (thickness, edges) = each<(F64, List<Edge>)>((0.0099, [:min_area]), (0.0101, []))
+  least = slip.arc.area_below(section.ground.outline) - thickness * 1000.0.sqrt()
+  expect reached(section_of(soil + slope + "min-area {least}"), slip) == edges
+}
+
 test "the flattest and the deepest arcs are edges" {
   sand = "layer sand weight 20 cohesion 0 friction 33\nbase 0,-9 60,-9\nmin-depth 0.01\n"
   expect edges_of(slope + sand + "left-end from 20 to 21\nright-end from 39 to 40")
@@ -103,6 +119,7 @@ type Fence =
   | left_wall
   | right_wall
   | depth
+  | area
 
 // Enlarging a slope and its cohesion together leaves its factor as it was.
 table Scale | times: F64 {
@@ -130,6 +147,7 @@ fn fenced_slope(fence: Fence?, percent: Percent, scale: Scale) -> Text {
     some(:left_wall) => base = [(0.0, 20.0), (left, 20.0), (left, -20.0), (60.0, -20.0)]
     some(:right_wall) => base = [(0.0, -20.0), (right, -20.0), (right, 20.0), (60.0, 20.0)]
     some(:depth) => setting = "min-depth {(2.0 + 6.0 * share) * scale.times}"
+    some(:area) => setting = "min-area {(30.0 + 200.0 * share) * scale.times * scale.times}"
   }
 
   lines = [ground, base].map(points => {
