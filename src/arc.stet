@@ -145,23 +145,30 @@ pub fn Arc.crossings(self, line: Outline) -> List<F64> {
   found
 }
 
+// Returns the bends just above and just below the one at which an arc between two points stops
+// being shallow, or none if every arc is shallow or none is.
+fn bends_around(left: Point, right: Point, is_shallow: fn(Arc) -> Bool) -> (Bend, Bend)? {
+  var above = flattest, below = deepest
+  if not is_shallow(Arc(left, right, above)) or is_shallow(Arc(left, right, below)) { return none }
+
+  while below - above > 1e-10 {
+    middle = (above + below) / 2.0
+    if is_shallow(Arc(left, right, middle)) { above = middle } else { below = middle }
+  }
+
+  (above, below)
+}
+
 // Returns the bend at which the arc between two points just reaches `depth` below the line, or none
 // if every arc is deeper or every arc is shallower.
 pub fn bend_reaching(left: Point, right: Point, line: Outline, depth: F64) -> Bend? {
   // The margin is for an arc with an end on the line, which is at depth 0 however flat it is.
   limit = depth + slack / 2.0
-  var above = flattest, below = deepest
-  if Arc(left, right, above).depth_below(line) > limit { return none }
-  if Arc(left, right, below).depth_below(line) <= limit { return none }
+  bends_around(left, right, arc => arc.depth_below(line) <= limit)?.0
+}
 
-  while below - above > 1e-10 {
-    middle = (above + below) / 2.0
-    if Arc(left, right, middle).depth_below(line) <= limit {
-      above = middle
-    } else {
-      below = middle
-    }
-  }
-
-  above
+// Returns the bend at which the arc between two points just has `area` below the line, or none if
+// every arc has more or every arc has less.
+pub fn bend_holding(left: Point, right: Point, line: Outline, area: F64) -> Bend? {
+  bends_around(left, right, arc => arc.area_below(line) < area)?.1
 }

@@ -52,6 +52,13 @@ test "a sliver off an enormous cliff has a precise area" {
   expect arc.area_below(line([(0.0, 9000.0), (9.0, 0.0)])).is_near(expected, 1e-9 * expected)
 }
 
+test "a bend is found that just holds an area, if there is one" {
+  area = each(1.0, 12.5, 39.0)
+  bend = bend_holding(west, east, level(0.0), area) else panic("an arc holds it")
+  expect area <= Arc(west, east, bend).area_below(level(0.0)) <= area + slack
+  expect bend_holding(west, east, level(0.0), each(0.1, 40.0)) is none
+}
+
 type Percent = Int where 1 <= it <= 100
 
 test "an arc meets both ends, and its depth matches one found by sampling" (

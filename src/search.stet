@@ -1,6 +1,6 @@
 // Looks for the weakest circle: first over a grid and at each detail of the section, and then
 // closely around the worst ones.
-import ./arc { Bend, bend_reaching, deepest, flattest }
+import ./arc { Bend, bend_holding, bend_reaching, deepest, flattest }
 import ./bishop { Factor }
 import ./section { Section }
 import ./stations { Reach }
@@ -18,12 +18,17 @@ const max_rounds = 400
 
 data Candidate { trial: Trial, factor: Factor }
 
-// The factor jumps or turns sharply at the bends where an arc is just deep enough to count, or just
-// touches a base, so the weakest circle is often at one of them.
+// The factor jumps or turns sharply at the bends where an arc is just deep or large enough to
+// count, or just touches a base, so the weakest circle is often at one of them.
 fn critical_bends(section: Section, left: F64, right: F64) -> List<Bend> {
   (from, to) = ends(section, left, right) else return []
   var bends = section.strata.layers.filter_map(layer => bend_reaching(from, to, layer.base, 0.0))
   if bend_reaching(from, to, section.ground.outline, section.settings.min_depth) is some(bend) {
+    bends.push(bend)
+  }
+
+  if section.settings.min_area is some(least)
+      and bend_holding(from, to, section.ground.outline, least) is some(bend) {
     bends.push(bend)
   }
 
@@ -174,7 +179,7 @@ fn neighbours(section: Section, trial: Trial, step: F64) -> List<Trial> {
         })
       }
 
-      // This lets a circle slide along a base that it touches.
+      // This lets a circle slide along a base that it touches, or a limit on its size.
       if critical_bends(section, left, right).min_by(bend => (bend - trial.bend).abs())
           is some(bend) {
         found.push_unique(Trial { left, right, bend })

@@ -292,3 +292,56 @@ test "at any size, refining comes to rest within the edge that holds it" (
   refine(edit tally, section, Candidate { trial, factor })
   expect tally.weakest is some(slip) and edges.reached(section, slip).has(:firm_base)
 }
+
+// A steep cut in sandy soil, whose toe is at (25, 0). The smaller a slip is, the weaker it is.
+const steep_cut = """
+  ground 0,10 20,10 25,0 45,0
+  layer sand weight 19 cohesion 1 friction 33
+  base 0,-9 45,-9
+
+  """
+
+// The model's lowest factor among circles through that toe that have just this much soil. For each
+// place on the crest, it lowers the centre until they do.
+fn lowest_through_the_toe(section: Section, area: F64) -> F64 {
+  var lowest = F64.infinity()
+  for step in 0..40 {
+    crest = 19.9 - F64(step) / 4.0
+    var low = 10.0, high = 1000.0, cx = 0.0
+    for _ in 0..16 {
+      cy = (low * high).sqrt()
+      cx = (crest + 25.0) / 2.0 + (cy - 5.0) * 10.0 / (25.0 - crest)
+      found = model.area(section, cx, cy, (cx - 25.0).hypot(cy), crest, 25.0)
+      if found >= area { low = cy } else { high = cy }
+    }
+
+    cx = (crest + 25.0) / 2.0 + (low - 5.0) * 10.0 / (25.0 - crest)
+    radius = (cx - 25.0).hypot(low)
+    if model.area(section, cx, low, radius, crest, 25.0) < area { continue }
+    lowest = min(lowest, model.factor(section, cx, low, radius, crest, 25.0, 400) else continue)
+  }
+
+  lowest
+}
+
+test "refining slides along min-area to the weakest circle that's large enough" {
+  set_time_limit(120s)
+  area = each(15.0, 25.0, 40.0)
+  section = section_of("{steep_cut}min-area {area}")
+  trial = Trial { left: 8.0, right: section.ground.distances_at(25.0).0, bend: 0.2 }
+  var tally = Tally.new()
+  factor = tally.try_circle(section, trial) else panic("the circle is solved")
+  refine(edit tally, section, Candidate { trial, factor })
+  expected = lowest_through_the_toe(section, area)
+  expect tally.weakest is some(slip) and slip.factor.is_near(expected, 0.002)
+}
+
+type Area = Int where 1 <= it <= 400
+
+test "by the model's measure, the weakest circle never has less soil than min-area" (area: Area) {
+  set_time_limit(120s)
+  section = section_of("{layered}min-area {area}\nslices 10\ngrid 2")
+  arc = search(section).weakest?.arc else panic("a circle is solved")
+  found = model.area(section, arc.centre.x, arc.centre.y, arc.radius, arc.left.x, arc.right.x)
+  expect found >= F64(area) - 1e-6
+}
