@@ -103,6 +103,11 @@ fn detail_sizes(section: Section) -> List<F64> {
     size *= 2.0
   }
 
+  // Those may all be too small, so these are about as long as a slip that's just large enough.
+  if section.settings.min_area is some(least) {
+    for times in [1.0, 1.5, 2.0, 3.0, 4.0, 6.0] { sizes.push(times * least.sqrt()) }
+  }
+
   sizes
 }
 
