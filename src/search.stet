@@ -105,7 +105,8 @@ fn detail_sizes(section: Section) -> List<F64> {
 
   // Those may all be too small, so these are about as long as a slip that's just large enough.
   if section.settings.min_area is some(least) {
-    for times in [1.0, 1.5, 2.0, 3.0, 4.0, 6.0] { sizes.push(times * least.sqrt()) }
+    lengths = [1.0, 1.5, 2.0, 3.0, 4.0, 6.0].map(times => times * least.sqrt())
+    sizes.append(lengths.filter(length => length <= 2.0 * step))
   }
 
   sizes
