@@ -213,6 +213,18 @@ test "so does any shape of ground in an earthquake and under standing water" (
   )
 }
 
+test "so does any shape of ground with any min-area" (
+  steps: [Step; 4],
+  cohesion: Length,
+  friction: Friction,
+  min_depth: Length,
+  min_area: Length,
+) {
+  set_time_limit(120s)
+  text = odd_section(steps, cohesion, friction, :middling, :middling, min_depth)
+  expect_a_report(section_of("{text}\nmin-area {min_area.metres.powi(2).clamp(0.01, 1e6)}"))
+}
+
 fn odd_section(
   steps: [Step],
   cohesion: Length,

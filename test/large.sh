@@ -26,6 +26,10 @@ END
 "$PROGRAM" surveyed > surveyed.out
 "$PROGRAM" plain > plain.out
 
+# The weakest circle of all is smaller than this, so the search ends at the limit.
+{ cat surveyed; echo 'min-area 300'; } | "$PROGRAM" - > limited.out
+grep -qx 'Area: 300.00 m2' limited.out || { head limited.out; exit 1; }
+
 # All ten layers are of one soil, so both files describe nearly the same slope.
 awk '
   /^Lowest factor/ { factor[++reports] = $5 }
