@@ -78,10 +78,14 @@ spec fn is_close(a: F64, b: F64) -> Bool {
   a.abs() <= 1e9 and b.abs() <= 1e9 and (a - b).abs() <= 0.009
 }
 
+spec fn is_nearly_as_large(near: F64, own: F64, chord: F64) -> Bool {
+  0.01 <= chord <= 1e9 and own.abs() <= 1e18 and near >= own - 0.009 * chord
+}
+
 // No limit held back a circle that gets no warning. Take another whose width, depth and height
-// above the firm base are within 9 mm of its own, and whose radius is at most twice its own. That
-// one isn't thrown out by any limit. So a limit that's added to `analyse`, and not to `Edge`,
-// breaks this.
+// above the firm base are within 9 mm of its own, whose radius is at most twice its own, and whose
+// area is smaller by at most a 9 mm strip along its chord. That one isn't thrown out by any limit.
+// So a limit that's added to `analyse`, and not to `Edge`, breaks this.
 pub proof fn no_edge_leaves_room(section: Section, slip: Slip, near: Trial) {
   spec arc = slip.arc
   spec from = section.ground.point_at(near.left)
@@ -98,6 +102,15 @@ pub proof fn no_edge_leaves_room(section: Section, slip: Slip, near: Trial) {
     arc.depth_below(section.firm_base()),
   )
 
+  require if section.settings.min_area is some(least) {
+    0.01 <= least <= 1e6
+      and is_nearly_as_large(
+        Arc(from, to, near.bend).area_below(surface),
+        arc.area_below(surface),
+        arc.chord(),
+      )
+  }
+
   claim if analyse(section, near) is :invalid(reason) { reason is :leaves_ground | :balanced }
 
   prove not is_at(:narrowest_arc, section, slip), not is_at(:flattest_arc, section, slip)
@@ -106,6 +119,11 @@ pub proof fn no_edge_leaves_room(section: Section, slip: Slip, near: Trial) {
   margin_covers(to.x - from.x, arc.right.x - arc.left.x, 0.01)
   margin_covers(other.depth_below(surface), arc.depth_below(surface), section.settings.min_depth)
   margin_covers(other.depth_below(section.firm_base()), arc.depth_below(section.firm_base()), 0.0)
+  prove not is_at(:min_area, section, slip)
+  if section.settings.min_area is some(least) {
+    strip_covers(other.area_below(surface), arc.area_below(surface), arc.chord(), least)
+  }
+
   prove not breaks_a_limit(section, near)
 }
 
@@ -113,4 +131,9 @@ proof fn margin_covers(near: F64, own: F64, limit: F64) {
   require is_close(near, own), 0.0 <= limit <= 1000.0
   claim own <= limit + 0.01 or (near >= limit and near >= limit - 1e-6)
   claim own >= -0.01 or near <= 1e-6
+}
+
+proof fn strip_covers(near: F64, own: F64, chord: F64, least: F64) {
+  require is_nearly_as_large(near, own, chord), 0.01 <= least <= 1e6
+  claim own <= least + 0.01 * chord or near >= least
 }

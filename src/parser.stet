@@ -58,6 +58,15 @@ fn Draft.read_line(edit self, line: Int, keyword: Str, values: [Str]) {
       and @loads.size == old @loads.size + Int(keyword == "load")
   }
 
+  claim if succeeds {
+    if keyword == "min-area" {
+      values.size == 1
+        and identical(@settings.min_area, some(words.number("min-area", values[0], 0.01, 1e6)))
+    } else {
+      identical(@settings.min_area, old @settings.min_area)
+    }
+  }
+
   claim if succeeds { Strata.add never failed }
   claim if fails and Strata.add failed _ {
     keyword == "base"
@@ -152,6 +161,15 @@ fn Draft.check_extents(self, ground: Outline) {
 }
 
 fn Draft.finish(self) -> Section {
+  claim if succeeds {
+    @awaiting_base is none
+      and identical(some(result.ground.outline), @ground)
+      and identical(result.strata, @strata)
+      and identical(result.water, @water)
+      and identical(result.loads, @loads)
+      and identical(result.settings, @settings)
+  }
+
   if @awaiting_base is some(soil) { fail missing("base for layer {soil.name}") }
   ground = @ground else fail missing("ground")
   if @strata.layers.is_empty() { fail missing("layer") }
@@ -192,6 +210,8 @@ fn read_rows(rows: [Row]) -> Draft {
     skips_nothing(rows, result.ground, result.water, result.loads)
   }
 
+  claim if succeeds { gives_min_area(rows, rows.size, result.settings.min_area) }
+
   claim if has_crossing(rows) { fails }
   claim if succeeds { Strata.add never failed }
   claim if fails and Strata.add failed _ { has_crossing(rows) }
@@ -204,6 +224,8 @@ fn read_rows(rows: [Row]) -> Draft {
     invariant gives_outline(rows, index, "water", draft.water)
     invariant draft.ground is none or draft.keywords_seen.has("ground")
     invariant draft.water is none or draft.keywords_seen.has("water")
+    invariant gives_min_area(rows, index, draft.settings.min_area)
+    invariant draft.settings.min_area is none or draft.keywords_seen.has("min-area")
     invariant times(rows[..index], "load") == draft.loads.size
     invariant Strata.add never failed
     invariant every layer in draft.strata.layers {
@@ -240,8 +262,8 @@ fn read_design(rows: [Row]) -> Design {
 
 pub fn parse(input: [u8]) -> Design {
   // Every layer before the first case is in the section, in order and with its own base, and no
-  // other is. Each line there has a known keyword. The ground and the water are those lines', and
-  // each load is counted.
+  // other is. Each line there has a known keyword. The ground, the water and the min-area are those
+  // lines', and each load is counted.
   claim if succeeds {
     input.utf8() is some(text)
       and gives_section(rows_of(text)[..case_at(rows_of(text), 0)], result.section)

@@ -21,6 +21,7 @@ type CaseDraft {
 
 spec fn CaseDraft.knows_what_it_has(self) -> Bool {
   (@own.water is none or @own.keywords_seen.has("water"))
+    and (@own.settings.min_area is none or @own.keywords_seen.has("min-area"))
     and (not @is_undrained or @own.keywords_seen.has("undrained"))
     and (@quake is none or @own.keywords_seen.has("quake"))
     and (@ponded_line is none or @own.keywords_seen.has("ponded"))
@@ -64,6 +65,7 @@ fn read_changes(common: Draft, rows: [Row], line: Int) -> CaseDraft {
     (every row in rows { fits_in_a_case(row) })
       and gives_outline(rows, rows.size, "water", result.own.water)
       and times(rows, "load") == result.own.loads.size
+      and gives_min_area(rows, rows.size, result.own.settings.min_area)
       and times(rows, "undrained") == Int(result.is_undrained)
       and times(rows, "quake") == Int(result.quake is not none)
       and times(rows, "ponded") == Int(result.ponded_line is not none)
@@ -76,6 +78,7 @@ fn read_changes(common: Draft, rows: [Row], line: Int) -> CaseDraft {
     invariant every at in 0..index { fits_in_a_case(rows[at]) }
     invariant gives_outline(rows, index, "water", draft.own.water)
     invariant times(rows[..index], "load") == draft.own.loads.size
+    invariant gives_min_area(rows, index, draft.own.settings.min_area)
     invariant times(rows[..index], "undrained") == Int(draft.is_undrained)
     invariant times(rows[..index], "quake") == Int(draft.quake is not none)
     invariant times(rows[..index], "ponded") == Int(draft.ponded_line is not none)

@@ -15,6 +15,11 @@ fn soil_on(row: Row) -> Soil? {
   words.soil(try row.slice(1, row.size)) catch _ { return none }
 }
 
+fn area_on(row: Row) -> F64? {
+  [_, word] = row else return none
+  words.number("min-area", word, 0.01, 1e6) catch _ { return none }
+}
+
 // In the first `end` rows, the nth `layer` gives the nth soil, and the nth `base` its outline.
 spec fn gives_layers(rows: [Row], end: Int, layers: [Layer], awaiting_base: Soil?) -> Bool {
   0 <= end <= rows.size
@@ -65,6 +70,15 @@ spec fn gives_outline(rows: [Row], end: Int, keyword: Str, line: Outline?) -> Bo
     }
 }
 
+// In the first `end` rows, one gives this min-area, or none does if there's none.
+spec fn gives_min_area(rows: [Row], end: Int, area: F64?) -> Bool {
+  0 <= end <= rows.size
+    and times(rows[..end], "min-area") == Int(area is not none)
+    and every at in 0..end {
+      if begins(rows[at], "min-area") { identical(area_on(rows[at]), area) }
+    }
+}
+
 spec fn skips_nothing(rows: [Row], ground: Outline?, water: Outline?, loads: [Load]) -> Bool {
   (every row in rows { is_blank_or_known(row) })
     and gives_outline(rows, rows.size, "ground", ground)
@@ -75,6 +89,7 @@ spec fn skips_nothing(rows: [Row], ground: Outline?, water: Outline?, loads: [Lo
 spec fn gives_section(rows: [Row], section: Section) -> Bool {
   gives_layers(rows, rows.size, section.strata.layers, none)
     and skips_nothing(rows, section.ground.outline, section.water, section.loads)
+    and gives_min_area(rows, rows.size, section.settings.min_area)
 }
 
 spec fn fits_in_a_case(row: Row) -> Bool {
@@ -90,6 +105,7 @@ spec fn gives_changes(rows: [Row], case: Case) -> Bool {
   (every row in rows { fits_in_a_case(row) })
     and gives_outline(rows, rows.size, "water", case.water)
     and times(rows, "load") == case.loads.size
+    and gives_min_area(rows, rows.size, case.min_area)
     and times(rows, "undrained") == Int(case.is_undrained)
     and times(rows, "quake") == Int(case.quake is not none)
     and times(rows, "ponded") == Int(case.is_ponded)

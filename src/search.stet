@@ -37,6 +37,7 @@ fn critical_bends(section: Section, left: F64, right: F64) -> List<Bend> {
 
 fn weakest_of(edit tally: Tally, section: Section, trials: [Trial]) -> Candidate? {
   claim identical(tally.history, old tally.history + analysed())
+  claim if (old tally).keeps_to_min_area(section) { tally.keeps_to_min_area(section) }
 
   var weakest: Candidate? = none
   for trial in trials {
@@ -60,12 +61,14 @@ type Grid = List<List<Candidate?>>
 
 fn scan(edit tally: Tally, section: Section) -> Grid {
   claim identical(tally.history, old tally.history + analysed())
+  claim if (old tally).keeps_to_min_area(section) { tally.keeps_to_min_area(section) }
 
   lefts = stations.within(section, Reach(section.ground, section.settings.left_end))
   rights = stations.within(section, Reach(section.ground, section.settings.right_end))
   var grid: Grid = []
   for left in lefts {
     invariant identical(tally.history, old tally.history + analysed())
+    invariant if (old tally).keeps_to_min_area(section) { tally.keeps_to_min_area(section) }
 
     var row = List<Candidate?>()
     for right in rights {
@@ -116,6 +119,7 @@ fn detail_sizes(section: Section) -> List<F64> {
 // the weakest circle around each detail.
 fn scan_details(edit tally: Tally, section: Section) -> Grid {
   claim identical(tally.history, old tally.history + analysed())
+  claim if (old tally).keeps_to_min_area(section) { tally.keeps_to_min_area(section) }
 
   places = stations.details(section)
   var row = List<Candidate?>()
@@ -199,10 +203,12 @@ fn neighbours(section: Section, trial: Trial, step: F64) -> List<Trial> {
 // A pattern search. It moves to the weakest neighbour, or looks closer if none is weaker.
 fn refine(edit tally: Tally, section: Section, start: Candidate) {
   claim identical(tally.history, old tally.history + analysed())
+  claim if (old tally).keeps_to_min_area(section) { tally.keeps_to_min_area(section) }
 
   var current = start, step = first_step
   for _ in 0..max_rounds {
     invariant identical(tally.history, old tally.history + analysed())
+    invariant if (old tally).keeps_to_min_area(section) { tally.keeps_to_min_area(section) }
 
     near = weakest_of(edit tally, section, neighbours(section, current.trial, step))
     if near is some(weaker) and weaker.factor < current.factor * (1.0 - 1e-7) {
@@ -237,11 +243,15 @@ pub fn search(section: Section) -> Tally {
     any outcome in analysed() { outcome is :solved(slip) and identical(slip, weakest) }
   }
 
+  // That circle has at least the section's min-area.
+  claim result.keeps_to_min_area(section)
+
   var tally = Tally.new()
   grid = scan(edit tally, section)
   details = scan_details(edit tally, section)
   for candidate in worst_candidates(grid) + worst_candidates(details) {
     invariant identical(tally.history, analysed())
+    invariant tally.keeps_to_min_area(section)
 
     refine(edit tally, section, candidate)
   }

@@ -1,7 +1,7 @@
 // Tries circles, counts how each one ends, and keeps the weakest.
 import ./bishop { Factor }
 import ./section { Section }
-import ./trial { Invalid, Outcome, Slip, Trial, analyse }
+import ./trial { Invalid, Outcome, Slip, Trial, analyse, has_enough_soil }
 
 pub type Tally {
   pub readonly tried: Int = 0,
@@ -38,11 +38,16 @@ pub fn Tally.new() -> Tally { Tally {} }
 // can't fail, so each call has a result.
 pub spec fn analysed() -> [Outcome] { analyse.calls.map(call => call.result else :unconverged) }
 
+pub spec fn Tally.keeps_to_min_area(self, section: Section) -> Bool {
+  if @weakest is some(slip) { has_enough_soil(section, slip.arc) }
+}
+
 // Returns the circle's factor if it was solved. package.stet lets only this module call `analyse`,
 // so no circle goes uncounted.
 pub fn Tally.try_circle(edit self, section: Section, trial: Trial) -> Factor? {
   claim identical(@history, old @history + [analyse(section, trial)])
   claim identical(@history, old @history + analysed())
+  claim if (old self).keeps_to_min_area(section) { @keeps_to_min_area(section) }
 
   @record(analyse(section, trial))
 }

@@ -52,9 +52,13 @@ fn leaves_ground(section: Section, trial: Trial, arc: Arc) -> Bool {
   false
 }
 
-pub fn is_large_enough(section: Section, arc: Arc) -> Bool {
+fn is_large_enough(section: Section, arc: Arc) -> Bool {
   least = section.settings.min_area else return true
   arc.area_below(section.ground.outline) >= least
+}
+
+pub spec fn has_enough_soil(section: Section, arc: Arc) -> Bool {
+  if section.settings.min_area is some(least) { arc.area_below(section.ground.outline) >= least }
 }
 
 // Whether a circle is too narrow, flat, thin or small for the search, or cuts the firm base.
@@ -65,8 +69,7 @@ pub spec fn breaks_a_limit(section: Section, trial: Trial) -> Bool {
   arc.radius > 1e9
     or arc.depth_below(section.ground.outline) < section.settings.min_depth - 1e-6
     or arc.depth_below(section.firm_base()) > 1e-6
-    or (section.settings.min_area is some(least)
-      and not (arc.area_below(section.ground.outline) >= least))
+    or not has_enough_soil(section, arc)
 }
 
 pub fn analyse(section: Section, trial: Trial) -> Outcome {
@@ -75,6 +78,13 @@ pub fn analyse(section: Section, trial: Trial) -> Outcome {
   claim if breaks_a_limit(section, trial) { result is :invalid(_) }
   claim if result is :invalid(reason) {
     reason is :leaves_ground | :balanced or breaks_a_limit(section, trial)
+  }
+
+  // A circle is only called too small if it is, and one that is can't be solved or called undriven.
+  claim if result is :solved(slip) { has_enough_soil(section, slip.arc) }
+  claim if result is :invalid(:too_small | :balanced) {
+    ends(section, trial.left, trial.right) is some((from, to))
+      and has_enough_soil(section, Arc(from, to, trial.bend)) == (result is :invalid(:balanced))
   }
 
   // A solved circle is the one that was asked for, and its factor is the solver's for its slices.

@@ -13,6 +13,12 @@ pub fn judge(common: Section, case: Case) -> Verdict {
   claim identical(result.tally.history, analysed())
   claim before search(given) { identical(given, case.applied_to(common)) }
 
+  // The weakest circle has at least the case's min-area, or the shared one if the case has none.
+  claim if result.tally.weakest is some(slip)
+      and (case.min_area else common.settings.min_area) is some(least) {
+    slip.arc.area_below(common.ground.outline) >= least
+  }
+
   section = case.applied_to(common)
   Verdict { case, section, tally: search(section) }
 }
