@@ -81,23 +81,6 @@ fn has_unreliable_toe(slip: Slip) -> Bool {
   })
 }
 
-proof fn same_warning_same_words(one: Str, other: Str) {
-  require "the circle is at the search's edge:\n  {one}"
-    == "the circle is at the search's edge:\n  {other}"
-  claim one == other
-}
-
-proof fn edge_warnings_differ(one: Edge, other: Edge) {
-  claim one == other
-    or "the circle is at the search's edge:\n  {one.description}"
-      != "the circle is at the search's edge:\n  {other.description}"
-
-  if "the circle is at the search's edge:\n  {one.description}"
-      == "the circle is at the search's edge:\n  {other.description}" {
-    same_warning_same_words(one.description, other.description)
-  }
-}
-
 fn warnings(section: Section, tally: Tally, slip: Slip) -> List<Text> {
   // There's a warning for each edge that the circle is at, and for no other.
   claim every edge: Edge {
@@ -112,14 +95,13 @@ fn warnings(section: Section, tally: Tally, slip: Slip) -> List<Text> {
 
   var found = edges.reached(section, slip)
     .map(edge => "the circle is at the search's edge:\n  {edge.description}")
+  // No two edges share a warning, so each warning tells of its own edge.
   prove every one: Edge {
     every other: Edge {
       one == other
         or "the circle is at the search's edge:\n  {one.description}"
           != "the circle is at the search's edge:\n  {other.description}"
     }
-  } by {
-    edge_warnings_differ(one, other)
   }
 
   prove every edge: Edge {

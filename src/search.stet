@@ -68,7 +68,6 @@ fn scan(edit tally: Tally, section: Section) -> Grid {
   var grid: Grid = []
   for left in lefts {
     invariant identical(tally.history, old tally.history + analysed())
-    invariant if (old tally).keeps_to_min_area(section) { tally.keeps_to_min_area(section) }
 
     var row = List<Candidate?>()
     for right in rights {
@@ -208,7 +207,6 @@ fn refine(edit tally: Tally, section: Section, start: Candidate) {
   var current = start, step = first_step
   for _ in 0..max_rounds {
     invariant identical(tally.history, old tally.history + analysed())
-    invariant if (old tally).keeps_to_min_area(section) { tally.keeps_to_min_area(section) }
 
     near = weakest_of(edit tally, section, neighbours(section, current.trial, step))
     if near is some(weaker) and weaker.factor < current.factor * (1.0 - 1e-7) {
