@@ -95,6 +95,7 @@ fn warnings(section: Section, tally: Tally, slip: Slip) -> List<Text> {
 
   var found = edges.reached(section, slip)
     .map(edge => "the circle is at the search's edge:\n  {edge.description}")
+
   // No two edges share a warning, so each warning tells of its own edge.
   prove every one: Edge {
     every other: Edge {
