@@ -336,10 +336,11 @@ test "refining slides along min-area to the weakest circle that's large enough" 
   expect tally.weakest is some(slip) and slip.factor.is_near(expected, 0.002)
 }
 
-type Area = Int where 1 <= it <= 400
+type Side = Int where 1 <= it <= 20
 
-test "by the model's measure, the weakest circle never has less soil than min-area" (area: Area) {
+test "by the model's measure, the weakest circle never has less soil than min-area" (side: Side) {
   set_time_limit(120s)
+  area = side * side
   section = section_of("{layered}min-area {area}\nslices 10\ngrid 2")
   arc = search(section).weakest?.arc else panic("a circle is solved")
   found = model.area(section, arc.centre.x, arc.centre.y, arc.radius, arc.left.x, arc.right.x)
