@@ -82,3 +82,83 @@ lines under "The section file" in README.md, whose factor is 1.619.
 - **Should the circle be printed more exactly?** The weakest often just touches a strong layer, and
   rounding it to the millimetre can put it inside. A checker who enters the printed circle in another
   program may get a much higher factor. The separate model got up to four times the reported one.
+
+## 2027-01-07, second review
+
+**Tried.** What the first review didn't: fills, stepped walls, two-sided cuts, hillsides, noisy
+surveys, 2 km sections, heavy loads, drawdown, ranges, a raised `min-depth` and thin soil on rock.
+6,300 generated sections were compared with a separate model that has its own search. Both bugs are
+again circles that the search misses. Bugs 1 and 2 are still open.
+
+Nothing was wrong with these:
+- 1,500 sections without `min-area` and their mirror images. 300 of them were also run on the build
+  from before the ticket, with the same output and exit code.
+- 20,000 files at the limits of size, weight, strength and load. None panicked, or broke a range or
+  `min-area`. One slice table didn't add up, for a 2 cm slip with 89° of friction and an m-alpha
+  warning.
+- A link, a folder, a pipe, empty input, a full disk, and a report piped back in.
+- Surveys whose three bases and water table have as many points as the ground. 2,000 points took
+  23 s, or 164 s with `grid 100`, and 5,000 took 74 s.
+
+### Bug 3. With `min-area` and soil on rock, a cut at 1.15 passes 1.5, or no circle is solved
+A 12 m cut at 1 in 1.5, with 1.5 m of soil on rock:
+
+    ground 0,12 40,12 58,0 98,0
+    layer soil weight 19 cohesion 3 friction 28
+    base 0,10.5 40,10.5 58,-1.5 98,-1.5
+    min-area 19
+    case cut required 1.5
+
+- **Right:** 1.155, so the case fails and the exit code is 5. The whole face slides, from
+  (39.262, 12) to (58, 0). The program shows that circle with `min-area 18`, and prints its area as
+  19.78 m², so 19 doesn't rule it out. `grid 60` finds it too, and the separate model gives 1.156.
+- **Got:** `cut: 2.12, required 1.50, passes, 2 warnings`, and exit code 0. The warnings are that the
+  circle touches the last base, and that a *smaller* slip may be weaker. The missed one is larger.
+- It can also solve nothing, which by the ticket is how it says that no circle is large enough. This
+  exits with 4, though the circle of 15.00 m² from (48.025, 10) to (58.804, 1.196) has **0.794**, by
+  the separate model and with `left-end from 45 to 50`:
+
+      ground 0,10 50,10 60,0 110,0
+      layer soil weight 19 cohesion 3 friction 25
+      base 0,8.5 48,8.5 60,0 110,0
+      min-area 15
+
+- Of 438 cuts like the first, where ranges around the face found a circle, 13 were over 5% too high
+  or unsolved without them. Six of those wrongly reached 1.5. `grid 60` isn't always enough: one
+  other cut gave 2.756, then 2.769 with `grid 60`, and 0.695 with `grid 200`.
+
+### Bug 4. With a raised `min-depth`, a slip in the top layer is missed, and a cut at 1.47 passes 1.5
+This needs no seam and no `min-area`:
+
+    ground 0,10 100,10 120,0 220,0
+    layer top weight 19 cohesion 1 friction 22
+    base 0,6 220,6
+    layer low weight 19 cohesion 20 friction 22
+    base 0,-12 220,-12
+    min-depth 3
+    case cut required 1.5
+
+- **Right:** 1.474, so the case fails and the exit code is 5. The circle runs from (96.2, 10) to
+  (107.26, 6.37), is 3 m deep, and has 21 m². The separate model and `grid 100` both find it.
+- **Got:** `cut: 1.75, required 1.50, passes, 1 warning`, and exit code 0. The warning is only that a
+  *thinner* slip may be weaker. Yet the stricter `min-depth 3.2` gives a lower factor, 1.568.
+- It also happens on a short section, with no warning at all. This gives 1.886 where 1.581 is right,
+  for the circle from (28.125, 10) to (33.62, 8.19). The stricter `min-depth 1.6` gives 1.674.
+
+      ground 0,10 30,10 50,0 80,0
+      layer top weight 19 cohesion 1 friction 22
+      base 0,8 80,8
+      layer low weight 19 cohesion 20 friction 22
+      base 0,-12 80,-12
+      min-depth 1.5
+
+- Of 810 cuts like these, 19 were over 5% above what the program found with ranges around the top
+  layer.
+
+### For the owner to decide
+- **Should soil slide into a crack of no width?** NOTES.md says that a wall of no thickness counts
+  for nothing, but a slot of no width counts as an open trench. Draw a tension crack in the plain
+  slope, as `17,10 17,7 17,10`, and 1.619 becomes 0.913, for a block that slides *away* from the face
+  and into the crack. That hides the slip which the engineer meant to check.
+- **Should each soil have its own mark in the drawing?** There are six marks, so the seventh layer is
+  drawn and keyed just like the first. The slice table still names the right soil.
