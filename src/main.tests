@@ -411,3 +411,32 @@ test "a second min-area in one case refuses the file" with scenarios {
       == CommandResult { exit_code: 1, stderr: "slope: line 8: min-area is given twice\n" }
   })
 }
+
+// The plain slope, with these points in its crest.
+fn with_crest(points: Str) -> Text {
+  """
+    ground 0,10 {points} 20,10 40,0 60,0
+    layer clay weight 20 cohesion 10 friction 25
+    base 0,-9 60,-9
+
+    """
+}
+
+test "ground with a crack of no width is refused" with scenarios {
+  points = each("17,10 17,7 17,10", "17,10 17,7 17,9", "17,10 17.0004,7 16.9996,7 17,10")
+  with_tool(() => {
+    expect run_command("-", input: "# A tension crack\n" + with_crest(points)) == CommandResult {
+      exit_code: 1,
+      stderr: "slope: line 2: the ground has a crack of no width at x = 17,"
+        + " and tension cracks aren't modelled\n",
+    }
+  })
+}
+
+test "soil may slide into a trench 1 mm wide" with scenarios {
+  expect_summary(
+    with_crest("17,10 17,7 17.001,7 17.001,10") + "case trench required 1.5",
+    5,
+    "trench: 0.91, required 1.50, FAILS, 1 warning\nGoverning case: trench",
+  )
+}
