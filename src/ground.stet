@@ -6,6 +6,21 @@ pub type Ground {
   pub readonly outline: Outline,
   pub readonly distances: List<F64>,  // from the left end to each vertex, in metres
 }
+  // Soil can't slide into a gap of no width, and the search would take one for an open trench.
+  claim not has_crack(@outline.vertices)
+
+// Some point is lower than both an earlier and a later point with the same x.
+pub spec fn has_crack(points: [Vertex]) -> Bool {
+  any later in 0..points.size {
+    any at in 0..later {
+      any earlier in 0..at {
+        points[earlier].x == points[at].x == points[later].x
+          and points[at].y < points[earlier].y
+          and points[at].y < points[later].y
+      }
+    }
+  }
+}
 
 pub fn Ground.new(take outline: Outline) -> Ground {
   var distances: List<F64> = [0.0]

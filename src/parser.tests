@@ -361,3 +361,34 @@ test "a case's min-area is limited like the shared one" {
   expect refusal(plain + "case a required 1\nmin-area {word}")
     == "5: min-area has to be a number from 0.01 to 1000000, not '{word}'"
 }
+
+// With so few values, points often share an x or a height.
+data Move { advances: Bool, height: Height }
+
+test "a file is refused for a crack just if its ground has one, whatever its other lines have" (
+  moves: List<Move>,
+) {
+  var points = List<(Int, Int)>(), x = 0
+  for move in moves {
+    x += Int(move.advances)
+    points.push((x, move.height))
+  }
+
+  var is_cracked = false
+  for at, point in points {
+    is_cracked = is_cracked
+      or (points[..at].any(other => other.0 == point.0 and other.1 > point.1)
+        and points[at..].any(other => other.0 == point.0 and other.1 > point.1))
+  }
+
+  shape = "-1,0 {points.map(point => "{point.0},{point.1}").join(" ")} {x + 1},0"
+  rest = "water {shape}\nlayer a weight 19 cohesion 1 friction 30\nbase {shape}\n"
+  expect refusal("{rest}ground -1,9 {x + 1},9") == "accepted"
+
+  answer = refusal("{rest}ground {shape}")
+  expect if is_cracked {
+    answer.starts_with("4: the ground has a crack")
+  } else {
+    answer == "accepted"
+  }
+}
