@@ -1,9 +1,7 @@
 # Notes
 
 ## Open questions about the spec
-- **Is `min-area` an edge of the search?** The ticket doesn't say. Taken as yes, like `min-depth`,
-  because of rule 5: a circle that's only just large enough gets a warning, since a slightly smaller
-  one may be weaker. A separate small slip that's left out, such as a ditch's, gets none.
+None.
 
 ## Rules that must always hold
 1. The circle I'm shown has the lowest factor of all the circles that were solved.
@@ -18,8 +16,7 @@
 9. Without an earthquake, a slope wholly under level standing water has, within 0.5%, the factor of
    a dry one whose unit weights are its saturated ones less 9.81, however deep the water.
 10. The circle I'm shown never has less soil above it than the `min-area` that applies.
-11. A file without `min-area` keeps the reports, exit code and speed that it had before that line
-    was added.
+11. Ground with a crack of no width is refused, and no other file is refused as having one.
 
 ## Other rules
 - Coordinates are rounded to the millimetre, and lie within 1,000,000 m of 0.

@@ -1,6 +1,6 @@
 // The ground's outline, with places on it given by their distance along it. Unlike an x, that can
 // name a point partway down a vertical face.
-import ./outline { Outline, Point, Vertex, metres }
+import ./outline { Millimetres, Outline, Point, Vertex, metres }
 
 pub type Ground {
   pub readonly outline: Outline,
@@ -22,7 +22,36 @@ pub spec fn has_crack(points: [Vertex]) -> Bool {
   }
 }
 
+// Returns the x of the first crack. That's where a vertical step goes down, and then up again.
+fn find_crack(outline: Outline) -> Millimetres? {
+  claim (result is not none) == has_crack(outline.vertices)
+
+  points = outline.vertices
+  var top = 0  // the highest point so far with the latest x
+  for i in 1..points.size {
+    invariant 0 <= top < i and points[top].x == points[i - 1].x
+    invariant every at in 0..i {
+      if points[at].x == points[top].x { points[at].y <= points[top].y }
+    }
+
+    invariant not has_crack(points[..i])
+
+    (last, point) = (points[i - 1], points[i])
+    if point.x == last.x and last.y < points[top].y and last.y < point.y { return point.x }
+    if point.x != last.x or point.y > points[top].y { top = i }
+  }
+
+  none
+}
+
+pub data Crack { x: Millimetres }
+
 pub fn Ground.new(take outline: Outline) -> Ground {
+  claim fails == has_crack(outline.vertices)
+  claim if succeeds { identical(result.outline, outline) }
+
+  if find_crack(outline) is some(x) { fail Crack { x } }
+
   var distances: List<F64> = [0.0]
   for i in 1..outline.vertices.size {
     distances.push(distances[i - 1] + outline.point(i - 1).distance_to(outline.point(i)))

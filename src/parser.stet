@@ -2,7 +2,7 @@
 part parser_cases, parser_terms
 
 import ./design { Case, Design, Required }
-import ./ground { Ground }
+import ./ground { Ground, has_crack }
 import ./outline { Outline, metres, stays_below }
 import ./section { Load, Section, Settings, Span }
 import ./strata { Layer, Soil, Strata }
@@ -15,7 +15,7 @@ pub data Refusal { line: Int?, message: Text }
 type Extent = must_span_ground(Span) | must_be_on_ground(Span)
 
 type Draft {
-  ground: Outline? = none,
+  ground: Ground? = none,
   strata: Strata = Strata.new(),
   awaiting_base: Soil? = none,
   water: Outline? = none,
@@ -50,7 +50,10 @@ fn Draft.read_line(edit self, line: Int, keyword: Str, values: [Str]) {
   }
 
   claim if succeeds {
-    identical(@ground, if keyword == "ground" { some(words.outline(values)) } else { old @ground })
+    identical(
+      @ground?.outline,
+      if keyword == "ground" { some(words.outline(values)) } else { (old @ground)?.outline },
+    )
       and identical(
         @water,
         if keyword == "water" { some(words.outline(values)) } else { old @water },
@@ -73,13 +76,18 @@ fn Draft.read_line(edit self, line: Int, keyword: Str, values: [Str]) {
       and any upper in old @strata.layers { not stays_below(words.outline(values), upper.base) }
   }
 
+  claim if succeeds { Ground.new never failed }
+  claim if Ground.new failed _ {
+    keyword == "ground" and has_crack(words.outline(values).vertices)
+  }
+
   if @awaiting_base is some(soil) and keyword != "base" {
     fail Mistake { message: "expected the base of layer {soil.name}" }
   }
 
   if keyword is not ("layer" | "base" | "load") { @note_once(keyword) }
   match keyword {
-    "ground" => @ground = words.outline(values)
+    "ground" => @ground = read_ground(values)
     "layer" => @awaiting_base = words.soil(values)
     "base" => @add_layer(@read_wide_outline(line, values))
     "water" => @water = @read_wide_outline(line, values)
@@ -104,6 +112,16 @@ fn Draft.note_once(edit self, keyword: Str) {
 fn only(values: [Str]) -> Str {
   [value] = values else fail Mistake { message: "expected one number" }
   value
+}
+
+fn read_ground(values: [Str]) -> Ground {
+  outline = words.outline(values)
+  Ground(outline) catch crack {
+    fail Mistake {
+      message: "the ground has a crack of no width at x = {metres(crack.x)},"
+        + " and tension cracks aren't modelled",
+    }
+  }
 }
 
 fn Draft.read_wide_outline(edit self, line: Int, values: [Str]) -> Outline {
@@ -151,8 +169,8 @@ fn Extent.mismatch(self, ground: Span) -> Str? {
 
 fn missing(what: Str) -> Refusal { Refusal { line: none, message: "there's no {what}" } }
 
-fn Draft.check_extents(self, ground: Outline) {
-  whole = span_of(ground)
+fn Draft.check_extents(self, ground: Ground) {
+  whole = span_of(ground.outline)
   for (line, extent) in @extents {
     if extent.mismatch(whole) is some(rule) {
       fail Refusal { line, message: "this {rule} the ground, from x = {whole.low} to {whole.high}" }
@@ -163,7 +181,7 @@ fn Draft.check_extents(self, ground: Outline) {
 fn Draft.finish(self) -> Section {
   claim if succeeds {
     @awaiting_base is none
-      and identical(some(result.ground.outline), @ground)
+      and identical(some(result.ground), @ground)
       and identical(result.strata, @strata)
       and identical(result.water, @water)
       and identical(result.loads, @loads)
@@ -175,13 +193,7 @@ fn Draft.finish(self) -> Section {
   if @strata.layers.is_empty() { fail missing("layer") }
   @check_extents(ground)
 
-  Section {
-    ground: Ground(ground),
-    strata: @strata,
-    water: @water,
-    loads: @loads,
-    settings: @settings,
-  }
+  Section { ground, strata: @strata, water: @water, loads: @loads, settings: @settings }
 }
 
 // The words on a line, up to any comment.
@@ -207,7 +219,7 @@ fn read_rows(rows: [Row]) -> Draft {
   }
 
   claim if succeeds {
-    skips_nothing(rows, result.ground, result.water, result.loads)
+    skips_nothing(rows, result.ground?.outline, result.water, result.loads)
   }
 
   claim if succeeds { gives_min_area(rows, rows.size, result.settings.min_area) }
@@ -215,12 +227,14 @@ fn read_rows(rows: [Row]) -> Draft {
   claim if has_crossing(rows) { fails }
   claim if succeeds { Strata.add never failed }
   claim if fails and Strata.add failed _ { has_crossing(rows) }
+  claim if succeeds { Ground.new never failed }
+  claim if Ground.new failed _ { has_cracked_ground(rows) }
 
   var draft = Draft {}
   for index, row in rows {
     invariant gives_layers(rows, index, draft.strata.layers, draft.awaiting_base)
     invariant every at in 0..index { is_blank_or_known(rows[at]) }
-    invariant gives_outline(rows, index, "ground", draft.ground)
+    invariant gives_outline(rows, index, "ground", draft.ground?.outline)
     invariant gives_outline(rows, index, "water", draft.water)
     invariant draft.ground is none or draft.keywords_seen.has("ground")
     invariant draft.water is none or draft.keywords_seen.has("water")
@@ -228,6 +242,7 @@ fn read_rows(rows: [Row]) -> Draft {
     invariant draft.settings.min_area is none or draft.keywords_seen.has("min-area")
     invariant times(rows[..index], "load") == draft.loads.size
     invariant Strata.add never failed
+    invariant Ground.new never failed
     invariant every layer in draft.strata.layers {
       any at in 0..index {
         begins(rows[at], "base") and identical(outline_on(rows[at]), some(layer.base))
@@ -253,6 +268,8 @@ fn read_design(rows: [Row]) -> Design {
   claim if succeeds { gives_cases(rows, rows.size, result.cases) }
   claim if has_crossing(rows) { fails }
   claim if fails and Strata.add failed _ { has_crossing(rows) }
+  claim if has_cracked_ground(rows) { fails }
+  claim if Ground.new failed _ { has_cracked_ground(rows) }
 
   end = next_case(rows, 0)
   common = read_rows(rows[..end])
@@ -280,6 +297,12 @@ pub fn parse(input: [u8]) -> Design {
   claim if input.utf8() is some(text) and has_crossing(rows_of(text)) { fails }
   claim if fails and Strata.add failed _ {
     input.utf8() is some(text) and has_crossing(rows_of(text))
+  }
+
+  // So is a file whose ground has a crack of no width, and no other is refused as having one.
+  claim if input.utf8() is some(text) and has_cracked_ground(rows_of(text)) { fails }
+  claim if Ground.new failed _ {
+    input.utf8() is some(text) and has_cracked_ground(rows_of(text))
   }
 
   text = input.utf8() else fail Refusal { line: none, message: "the file isn't UTF-8 text" }

@@ -61,6 +61,7 @@ fn CaseDraft.read_switch(edit self, keyword: Str, values: [Str]) {
 // Reads the rows after a case's heading, the first of which is on the given line.
 fn read_changes(common: Draft, rows: [Row], line: Int) -> CaseDraft {
   claim Strata.add never failed
+  claim Ground.new never failed
   claim if succeeds {
     (every row in rows { fits_in_a_case(row) })
       and gives_outline(rows, rows.size, "water", result.own.water)
@@ -74,6 +75,7 @@ fn read_changes(common: Draft, rows: [Row], line: Int) -> CaseDraft {
   var draft = CaseDraft {}
   for index, row in rows {
     invariant Strata.add never failed
+    invariant Ground.new never failed
     invariant draft.knows_what_it_has()
     invariant every at in 0..index { fits_in_a_case(rows[at]) }
     invariant gives_outline(rows, index, "water", draft.own.water)
@@ -96,6 +98,7 @@ fn read_changes(common: Draft, rows: [Row], line: Int) -> CaseDraft {
 fn read_case(common: Draft, rows: [Row], start: Size) -> Case {
   require start < rows.size
   claim Strata.add never failed
+  claim Ground.new never failed
   claim if succeeds { gives_case(rows, start, result) }
 
   (name, required) = words.case_heading(rows[start][1..]) catch mistake {
@@ -123,12 +126,14 @@ fn read_case(common: Draft, rows: [Row], start: Size) -> Case {
 
 fn read_cases(common: Draft, rows: [Row]) -> List<Case> {
   claim Strata.add never failed
+  claim Ground.new never failed
   claim if succeeds { gives_cases(rows, rows.size, result) }
   claim if succeeds { has_only_cases(rows, case_at(rows, 0), rows.size) }
 
   var cases = List<Case>(), names = Set<Text>()
   for index, row in rows {
     invariant Strata.add never failed
+    invariant Ground.new never failed
     invariant gives_cases(rows, index, cases)
     invariant has_only_cases(rows, case_at(rows, 0), case_at(rows, index))
 

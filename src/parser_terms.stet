@@ -55,6 +55,12 @@ spec fn has_crossing(rows: [Row]) -> Bool {
   }
 }
 
+spec fn has_cracked_ground(rows: [Row]) -> Bool {
+  any row in rows {
+    begins(row, "ground") and outline_on(row) is some(line) and has_crack(line.vertices)
+  }
+}
+
 spec fn is_blank_or_known(row: Row) -> Bool {
   row.size == 0
     or row[0] is "ground" | "layer" | "base" | "water" | "load" | "left-end" | "right-end"

@@ -233,9 +233,17 @@ fn odd_section(
   load: Length,
   min_depth: Length,
 ) -> Text {
-  var ground = "ground -1,0 0,0", x = 0.0, y = 0.0
+  var ground = "ground -1,0 0,0", x = 0.0, y = 0.0, has_dropped = false
   for step in steps {
-    x += step.run.metres
+    // A crack of no width is refused, so it becomes the narrowest trench.
+    run = if has_dropped and not step.is_down {
+      max(step.run.metres, 0.001)
+    } else {
+      step.run.metres
+    }
+
+    has_dropped = run == 0.0 and (has_dropped or (step.is_down and step.rise != :zero))
+    x += run
     y += if step.is_down { -step.rise.metres } else { step.rise.metres }
     ground.add(" {x},{y}")
   }
