@@ -65,6 +65,14 @@ test "a circle's factor, and whether it's underground, match the model's" (
   right: RightEnd,
   percent: Percent,
 ) {
+  expect_layered_cut_agrees(left, right, percent)
+}
+
+test "a circle that's 9 mm deep is underground, but too thin" {
+  expect_layered_cut_agrees(25, 28, 1)
+}
+
+fn expect_layered_cut_agrees(left: LeftEnd, right: RightEnd, percent: Percent) {
   section = section_of(layered + "slices 100\nmin-depth 0.01")
   trial = Trial { left: F64(left), right: F64(right), bend: F64(percent) / 100.0 }
   (from, to) = ends(section, trial.left, trial.right) else panic("they're apart")
@@ -72,6 +80,10 @@ test "a circle's factor, and whether it's underground, match the model's" (
   expected = model.factor(section, arc.centre.x, arc.centre.y, arc.radius, from.x, to.x, 4000)
   match analyse(section, trial) {
     :solved(slip) => expect expected is some(factor) and slip.factor.is_near(factor, factor * 0.002)
+    :invalid(:too_thin) => for i in 0..=1000 {
+      x = from.toward(to, F64(i) / 1000.0).x
+      expect model.height(section.ground.outline, x) - arc.height_at(x) < 0.01
+    }
     :invalid(_) => expect expected is none
     :unconverged => expect false
   }
