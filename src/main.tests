@@ -440,3 +440,15 @@ test "soil may slide into a trench 1 mm wide" with scenarios {
     "trench: 0.91, required 1.50, FAILS, 1 warning\nGoverning case: trench",
   )
 }
+
+test "a load on top of a vertical cut is drawn only there, whichever way it faces" with scenarios {
+  lines = each(
+    "ground 0,5 10,5 10,0 20,0\nload 20 from 6 to 10",
+    "ground 0,0 10,0 10,5 20,5\nload 20 from 10 to 14",
+  )
+  with_tool(() => {
+    input = "{lines}\nlayer a weight 19 cohesion 40 friction 20\nbase 0,-5 20,-5"
+    rows = run_command("-", input: input).stdout.lines().filter_map(line => line.cut('|').1)
+    expect rows.count(row => row.has('v')) == 1
+  })
+}
