@@ -63,3 +63,71 @@ test "standing water is drawn from its surface down to the ground, however deep 
   expect marks_over_toe("water 0,900 72,900\nponded") == "~~~~~~~~~~-"
   expect marks_over_toe("water 0,30 72,30\nponded") == " " + "~".repeat(17) + "-"
 }
+
+type Centimetres = Int where 0 <= it <= 300
+type Reach = Int where 1 <= it <= 9
+
+// How far a load goes from a corner of the ground.
+table Overhang | metres: F64 {
+  nothing      | 0.0
+  hair         | 0.001
+  wheel        | 0.1
+  lorry        | 3.0
+}
+
+type Corner = Int where 0 <= it <= 3
+
+// A pillar, a trench or two steps, with a load at one of their corners.
+data Yard {
+  runs: [Centimetres; 3],
+  is_sheer: Bool,
+  heights: [Reach; 3],
+  corner: Corner,
+  back: Overhang,
+  ahead: Overhang,
+}
+
+fn Yard.section(self) -> Section {
+  var xs: List<F64> = [10.0]
+  for i, run in @runs {
+    width = if i == 1 { F64(run + 1) } else if @is_sheer { 0.0 } else { F64(run) }
+    xs.push(xs[i] + width / 100.0)
+  }
+
+  [left, middle, right] = @heights
+  ahead = if @back == :nothing { max(@ahead.metres, 0.001) } else { @ahead.metres }
+  section_of("""
+    ground 0,{left} 10,{left} {xs[1]},{middle} {xs[2]},{middle} {xs[3]},{right} 30,{right}{clay}
+    load 20 from {xs[@corner] - @back.metres} to {xs[@corner] + ahead}
+    """)
+}
+
+// Whether some of the loaded ground is in this cell.
+fn has_loaded_ground(section: Section, window: Window, row: Int, column: Int) -> Bool {
+  span = section.loads[0].span
+  low = max(span.low, window.x_of(F64(column))) + 1e-7
+  high = min(span.high, window.x_of(F64(column + 1))) - 1e-7
+  low < high and List
+    .filled_by(1001, i => low + (high - low) * F64(i) / 1000.0)
+    .any(x => { window.row_of(section.ground.outline.height_at(x)) == row })
+}
+
+test "every v stands on loaded ground, and a load in view has one" (yard: Yard, reach: Reach) {
+  section = yard.section()
+  arc = Arc(
+    section.ground.point_at(10.0 - F64(reach)),
+    Point { x: 20.0, y: F64(yard.heights[2]) },
+    0.7,
+  )
+  window = Window(section, arc)
+  var marks = 0
+  for row, cells in draw(section, arc).lines().filter_map(line => line.cut('|').1) {
+    for column, cell in cells.bytes {
+      if cell != 'v' { continue }
+      marks += 1
+      expect has_loaded_ground(section, window, row + 1, column)
+    }
+  }
+
+  expect marks > 0
+}
