@@ -57,6 +57,8 @@ None.
   buoyant weight, so the water's depth doesn't change it.
 - A circle whose m-alpha is below 0.2 is kept, with a warning.
 - A mass that no positive factor can balance is solved, with the factor 0.
+- A `v` is drawn only just above loaded ground. Each load in view has at least one, even if that
+  hides a mark of the slip or its centre.
 - The printed factor is rounded down. Of two circles with the same factor, the first tried is kept.
 - The search's edges are the ends of the ground, the limits of `left-end` and `right-end`, the last
   base, `min-depth`, `min-area`, the 1 cm limit on width, and the flattest and deepest arcs. Within

@@ -1,7 +1,7 @@
 // Draws the section and its weakest circle in plain text.
 import ./arc { Arc, slack }
 import ./outline { Outline, Point, metres }
-import ./section { Section }
+import ./section { Load, Section }
 
 const columns = 72
 const fewest_rows = 7
@@ -12,6 +12,14 @@ const fills = ".:,';`"
 
 // The part of the section that's drawn. Its cells' sizes are in metres.
 data Window { left: F64, top: F64, cell_width: F64, cell_height: F64, rows: Int }
+
+// The middle of the loaded ground between two x values. It's a hair to the right, so that at a
+// vertical step its x and its height are on the same side.
+fn loaded_middle(ground: Outline, load: Load, left: F64, right: F64) -> Point? {
+  (low, high) = (max(load.span.low, left), min(load.span.high, right))
+  x = (low + high) / 2.0 + slack
+  if x < high { Point { x, y: ground.height_at(x) } } else { none }
+}
 
 // Shows all of the ground, unless the slip would then be too small to see.
 fn Window.new(section: Section, arc: Arc) -> Window {
@@ -27,6 +35,13 @@ fn Window.new(section: Section, arc: Arc) -> Window {
     y = ground.height_at(left + (F64(column) + 0.5) * cell_width)
     high = max(high, y)
     low = min(low, y)
+  }
+
+  // A narrow load may be on a peak or in a trench that no column shows.
+  for load in section.loads {
+    point = loaded_middle(ground, load, left, right) else continue
+    high = max(high, point.y)
+    low = min(low, point.y)
   }
 
   // A character is about twice as tall as it's wide, so this is true to scale where that fits.
@@ -67,6 +82,10 @@ fn Canvas.put(edit self, row: Int, column: Int, mark: u8) {
   if 0 <= row < @window.rows and 0 <= column < columns { @cells[row][column] = mark }
 }
 
+fn Canvas.has(self, row: Int, column: Int, mark: u8) -> Bool {
+  @cells.get(row)?.get(column) == mark
+}
+
 fn fill_of(layer: Size) -> u8 { fills[layer % fills.size] }
 
 fn Canvas.draw_column(edit self, section: Section, column: Int) {
@@ -91,11 +110,32 @@ fn Canvas.draw_column(edit self, section: Section, column: Int) {
     top_row = window.row_of(water.height_at(x))
     for row in top_row..max(surface_row, top_row + 1) { @put(row, column, '~') }
   }
+}
 
-  (left, right) = (window.x_of(F64(column)), window.x_of(F64(column + 1)))
-  if section.loads.any(load => load.span.low < right and left < load.span.high) {
-    @put(surface_row - 1, column, 'v')
+// A column shows the ground at its middle. Beside a face, its loaded part may be at another height.
+fn Window.load_cells(self, ground: Outline, load: Load) -> List<(Int, Int)> {
+  var cells = List<(Int, Int)>()
+  for column in 0..columns {
+    x = @x_of(F64(column) + 0.5)
+    nearest = x.clamp(load.span.low + slack, load.span.high - slack)
+    row = @row_of(ground.height_at(x))
+    if (nearest - x).abs() < @cell_width / 2.0 and @row_of(ground.height_at(nearest)) == row {
+      cells.push((row - 1, column))
+    }
   }
+
+  cells
+}
+
+// A load may be too narrow for any column to show its ground, or the slip's marks may have hidden
+// it. Then it gets one mark, with a piece of ground to stand on.
+fn Canvas.show_hidden_load(edit self, ground: Outline, load: Load) {
+  window = @window
+  if window.load_cells(ground, load).any(((row, column)) => @has(row, column, 'v')) { return }
+  point = loaded_middle(ground, load, window.left, window.x_of(F64(columns))) else return
+  (row, column) = (window.row_of(point.y), window.column_of(point.x))
+  @put(row - 1, column, 'v')
+  if @has(row, column, ' ') { @put(row, column, '-') }
 }
 
 fn Canvas.draw_ground(edit self, ground: Outline, column: Int) {
@@ -171,7 +211,13 @@ pub fn draw(section: Section, arc: Arc) -> Text {
   window = Window(section, arc)
   var canvas = Canvas { window, cells: List.filled(window.rows, List.filled(columns, u8(' '))) }
   for column in 0..columns { canvas.draw_column(section, column) }
+  ground = section.ground.outline
+  for load in section.loads {
+    for (row, column) in window.load_cells(ground, load) { canvas.put(row, column, 'v') }
+  }
+
   canvas.draw_arc(arc)
+  for load in section.loads { canvas.show_hidden_load(ground, load) }
 
   stretch = 2.0 * window.cell_width / window.cell_height
   scale = if stretch.is_near(1.0, 0.05) {

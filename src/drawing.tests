@@ -131,3 +131,12 @@ test "every v stands on loaded ground, and a load in view has one" (yard: Yard, 
 
   expect marks > 0
 }
+
+test "a narrow load is shown even where the centre's mark would hide it" {
+  (left, right) = (Point { x: 20.0, y: 0.0 }, Point { x: 24.3, y: 0.0 })
+  text = "ground 0,0 24,0 24.3,0 60,0{clay}\nload 20 from 22.16 to 22.17"
+  section = section_of(text)
+  shown = List.filled_by(20, i => draw(section, Arc(left, right, 1.0 - F64(i) / 100.0)))
+  expect shown.all(picture => picture.cut_text("o slip").0.count("v") == 1)
+  expect shown.any(picture => not picture.cut_text("+--").0.has('+'))
+}
