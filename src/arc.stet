@@ -14,11 +14,16 @@ pub const deepest = 1.0
 
 pub data Arc { left: Point, right: Point, centre: Point, radius: F64 }
 
+// Half of the angle that the deepest arc between two points spans.
+fn widest_half_angle(left: Point, right: Point) -> F64 {
+  pi / 2.0 - ((right.y - left.y) / (right.x - left.x)).atan().abs()
+}
+
 pub fn Arc.new(left: Point, right: Point, bend: Bend) -> Arc {
   require left.x < right.x
 
   (run, rise) = (right.x - left.x, right.y - left.y)
-  half_angle = bend * (pi / 2.0 - (rise / run).atan().abs())
+  half_angle = bend * widest_half_angle(left, right)
   middle = left.toward(right, 0.5)
   offset = 0.5 / half_angle.tan()
   centre = Point { x: middle.x - rise * offset, y: middle.y + run * offset }
@@ -145,30 +150,72 @@ pub fn Arc.crossings(self, line: Outline) -> List<F64> {
   found
 }
 
-// Returns the bends just above and just below the one at which an arc between two points stops
-// being shallow, or none if every arc is shallow or none is.
-fn bends_around(left: Point, right: Point, is_shallow: fn(Arc) -> Bool) -> (Bend, Bend)? {
-  var above = flattest, below = deepest
-  if not is_shallow(Arc(left, right, above)) or is_shallow(Arc(left, right, below)) { return none }
+// The circle through (0, 0), `end` and a point below their chord has its centre half of this above
+// the chord's middle. So the flatter its arc, the greater its lift.
+fn lift_through(point: Point, end: Point) -> F64 {
+  (point.x * (end.x - point.x) + point.y * (end.y - point.y)) / sag_of(point, end)
+}
 
-  while below - above > 1e-10 {
-    middle = (above + below) / 2.0
-    if is_shallow(Arc(left, right, middle)) { above = middle } else { below = middle }
+// How far a point is below the chord from (0, 0) to `end`.
+fn sag_of(point: Point, end: Point) -> F64 { end.y / end.x * point.x - point.y }
+
+// The lift of the deepest arc from (0, 0) to `end` that stays above a segment, or none if even
+// the chord doesn't. That arc touches the segment at a tangent, or at one of its ends.
+fn lift_over(from: Point, to: Point, end: Point) -> F64? {
+  (sag, last_sag) = (sag_of(from, end), sag_of(to, end))
+  if sag <= 0.0 or last_sag <= 0.0 { return none }
+
+  // At `share` of the way along, the lift is -(a share^2 + b share + c) / (sag + growth share).
+  (run, rise, growth) = (to.x - from.x, to.y - from.y, last_sag - sag)
+  a = run * run + rise * rise
+  b = run * (2.0 * from.x - end.x) + rise * (2.0 * from.y - end.y)
+  c = from.x * (from.x - end.x) + from.y * (from.y - end.y)
+
+  // That's greatest at a root of growth share^2 + 2 sag share + k.
+  k = (b * sag - growth * c) / a
+  share = -k / (sag + max(sag * sag - growth * k, 0.0).sqrt())
+  at_ends = max(lift_through(from, end), lift_through(to, end))
+  if 0.0 < share < 1.0 { max(at_ends, lift_through(from.toward(to, share), end)) } else { at_ends }
+}
+
+// How far an arc between two points can bend before it goes `depth` below the line. This may be
+// outside a Bend's range, and is 0 if the chord itself is that deep.
+pub fn bend_allowed(left: Point, right: Point, line: Outline, depth: F64) -> F64 {
+  // The margin is for an arc with an end on the line, which is at depth 0 however flat it is.
+  drop = left.y + depth + slack / 2.0
+  end = Point { x: right.x - left.x, y: right.y - left.y }
+  var lift = -F64.infinity()
+  for i in line.segment_at(left.x)..=line.segment_at(right.x) {
+    (from, to) = (line.point(i), line.point(i + 1))
+    (low, high) = (max(from.x, left.x), min(to.x, right.x))
+    if low >= high { continue }
+
+    slope = (to.y - from.y) / (to.x - from.x)
+    near = Point { x: low - left.x, y: from.y + slope * (low - from.x) - drop }
+    far = Point { x: high - left.x, y: from.y + slope * (high - from.x) - drop }
+    lift = max(lift, lift_over(near, far, end) else return 0.0)
   }
 
-  (above, below)
+  end.x.atan2(lift) / widest_half_angle(left, right)
 }
 
 // Returns the bend at which the arc between two points just reaches `depth` below the line, or none
 // if every arc is deeper or every arc is shallower.
 pub fn bend_reaching(left: Point, right: Point, line: Outline, depth: F64) -> Bend? {
-  // The margin is for an arc with an end on the line, which is at depth 0 however flat it is.
-  limit = depth + slack / 2.0
-  bends_around(left, right, arc => arc.depth_below(line) <= limit)?.0
+  Bend.of(bend_allowed(left, right, line, depth))
 }
 
 // Returns the bend at which the arc between two points just has `area` below the line, or none if
 // every arc has more or every arc has less.
 pub fn bend_holding(left: Point, right: Point, line: Outline, area: F64) -> Bend? {
-  bends_around(left, right, arc => arc.area_below(line) < area)?.1
+  var small = flattest, large = deepest
+  if Arc(left, right, small).area_below(line) >= area { return none }
+  if Arc(left, right, large).area_below(line) < area { return none }
+
+  while large - small > 1e-10 {
+    middle = (small + large) / 2.0
+    if Arc(left, right, middle).area_below(line) < area { small = middle } else { large = middle }
+  }
+
+  large
 }

@@ -120,3 +120,22 @@ test "the gap to a line matches one found by sampling" (
 
   expect sampled - 0.03 <= arc.gap_to(base) <= sampled + slack
 }
+
+type Depth = Int where 0 <= it <= 6
+
+test "a bend that reaches a depth does just that, and there's one whenever some arc does" (
+  rise: Metres,
+  heights: [Metres; 4],
+  step_at: Metres,
+  depth: Depth,
+) {
+  right = Point { x: 5.0, y: F64(rise) }
+  xs = [-13.0, F64(step_at), F64(step_at), 13.0]
+  base = line(List.filled_by(4, i => (xs[i], F64(heights[i]) - 4.0)))
+  if bend_reaching(west, right, base, F64(depth)) is some(bend) {
+    expect Arc(west, right, bend).depth_below(base).is_near(F64(depth), slack)
+  } else {
+    expect Arc(west, right, flattest).depth_below(base) > F64(depth)
+      or Arc(west, right, deepest).depth_below(base) < F64(depth) + slack
+  }
+}
