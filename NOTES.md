@@ -68,7 +68,7 @@ None.
   thick and as long as the straight line between the circle's ends.
 - A range that leaves out part of the ground is only warned of if the circle is at its limit.
 - There's also a warning if any circle was unconverged. Warnings are part of the report.
-- A circle that refining comes back to is tried, and counted, again.
+- A circle that the search comes back to is tried, and counted, again.
 - If no circle is solved, the counts are still printed.
 - A case is the shared section with its own lines applied, and is searched by itself. It passes if
   its factor is at least the required one, whatever its warnings.

@@ -15,6 +15,10 @@ const first_step = 0.125
 const last_step = 0.00005
 const last_stride = 0.001  // metres, to end well within the margin that counts as an edge
 const max_rounds = 400
+const least_gain = 1e-9  // as a share of the factor, which is solved no more closely than this
+
+// Circles that are within this step of each other would refine to the same one.
+const same_step = 0.002
 
 data Candidate { trial: Trial, factor: Factor }
 
@@ -199,8 +203,22 @@ fn neighbours(section: Section, trial: Trial, step: F64) -> List<Trial> {
   found.filter(near => near != trial)
 }
 
-// A pattern search. It moves to the weakest neighbour, or looks closer if none is weaker.
-fn refine(edit tally: Tally, section: Section, start: Candidate) {
+fn Candidate.supersedes(self, other: Candidate) -> Bool {
+  stride = same_step * (@trial.right - @trial.left)
+  @factor <= other.factor
+    and @trial.left.is_near(other.trial.left, stride)
+    and @trial.right.is_near(other.trial.right, stride)
+    and @trial.bend.is_near(other.trial.bend, same_step)
+}
+
+// A pattern search. It moves to the weakest neighbour, or looks closer if none is weaker. It stops
+// early if it comes to a circle that has already been refined, and returns where it stopped.
+fn refine(
+  edit tally: Tally,
+  section: Section,
+  start: Candidate,
+  refined: [Candidate] = [],
+) -> Candidate {
   claim identical(tally.history, old tally.history + analysed())
   claim if (old tally).keeps_to_min_area(section) { tally.keeps_to_min_area(section) }
 
@@ -208,16 +226,19 @@ fn refine(edit tally: Tally, section: Section, start: Candidate) {
   for _ in 0..max_rounds {
     invariant identical(tally.history, old tally.history + analysed())
 
+    if refined.any(known => known.supersedes(current)) { break }
     near = weakest_of(edit tally, section, neighbours(section, current.trial, step))
-    if near is some(weaker) and weaker.factor < current.factor * (1.0 - 1e-7) {
+    if near is some(weaker) and weaker.factor < current.factor * (1.0 - least_gain) {
       current = weaker
       step = min(step * 1.5, first_step)
     } else {
       step /= 2.0
       stride = step * (current.trial.right - current.trial.left)
-      if step < last_step and stride < last_stride { return }
+      if step < last_step and stride < last_stride { break }
     }
   }
+
+  current
 }
 
 pub fn search(section: Section) -> Tally {
@@ -247,11 +268,12 @@ pub fn search(section: Section) -> Tally {
   var tally = Tally.new()
   grid = scan(edit tally, section)
   details = scan_details(edit tally, section)
+  var refined = List<Candidate>()
   for candidate in worst_candidates(grid) + worst_candidates(details) {
     invariant identical(tally.history, analysed())
     invariant tally.keeps_to_min_area(section)
 
-    refine(edit tally, section, candidate)
+    refined.push(refine(edit tally, section, candidate, refined))
   }
 
   tally

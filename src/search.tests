@@ -190,8 +190,19 @@ test "refining alone gets from a poor circle to the weakest" {
   var tally = Tally.new()
   factor = tally.try_circle(section, trial) else panic("the circle is solved")
   expect factor > 1.5 * lowest_factor(text)
-  refine(edit tally, section, Candidate { trial, factor })
+  _ = refine(edit tally, section, Candidate { trial, factor })
   expect tally.weakest is some(slip) and slip.factor.is_near(lowest_factor(text), 0.0005)
+}
+
+test "refining stops where it has been before, but not for a circle that's stronger there" {
+  section = section_of(layered)
+  trial = Trial { left: 10.0, right: 50.0, bend: 0.4 }
+  var first = Tally.new(), again = Tally.new(), unhelped = Tally.new()
+  start = Candidate { trial, factor: first.try_circle(section, trial) else panic("it's solved") }
+  end = refine(edit first, section, start)
+  _ = refine(edit again, section, start, [end])
+  expect 0 < again.tried < first.tried * 3 / 4
+  expect refine(edit unhelped, section, start, [Candidate { ..end, factor: 9.0 }]) == end
 }
 
 test "a trench that fails is found in a kilometre of rolling ground" {
@@ -289,7 +300,7 @@ test "at any size, refining comes to rest within the edge that holds it" (
   trial = Trial { left: 27.0 * k, right: 42.0 * k, bend: 0.4 }
   var tally = Tally.new()
   factor = tally.try_circle(section, trial) else panic("the circle is solved")
-  refine(edit tally, section, Candidate { trial, factor })
+  _ = refine(edit tally, section, Candidate { trial, factor })
   expect tally.weakest is some(slip) and edges.reached(section, slip).has(:firm_base)
 }
 
@@ -331,7 +342,7 @@ test "refining slides along min-area to the weakest circle that's large enough" 
   trial = Trial { left: 8.0, right: section.ground.distances_at(25.0).0, bend: 0.2 }
   var tally = Tally.new()
   factor = tally.try_circle(section, trial) else panic("the circle is solved")
-  refine(edit tally, section, Candidate { trial, factor })
+  _ = refine(edit tally, section, Candidate { trial, factor })
   expected = lowest_through_the_toe(section, area)
   expect tally.weakest is some(slip) and slip.factor.is_near(expected, 0.002)
 }
