@@ -1,3 +1,4 @@
+import ./cuts
 import ./edges
 import ./model
 import ./samples { layered, line, section_of }
@@ -394,4 +395,32 @@ test "the weakest slip that's 1.5 m deep is found in a top layer of 2 m" {
     min-depth 1.5
     """)
     .is_near(1.581, 0.002)
+}
+
+// This doesn't look at how the search chooses its circles. It gives it a far finer grid, and
+// compares. The few slices keep it quick.
+fn expect_a_fine_grid_agrees(kind: cuts.Kind) {
+  text = cuts.cut(kind, each(0..24)) + "slices 10\n"
+  fine = search(section_of(text + "grid 200")).weakest else return
+  expect lowest_factor(text) <= 1.01 * fine.factor
+}
+
+test "with a weak seam, the default grid is within 1% of grid 200" {
+  set_time_limit(120s)
+  expect_a_fine_grid_agrees(:seam)
+}
+
+test "with min-area and thin soil on rock, the default grid is within 1% of grid 200" {
+  set_time_limit(120s)
+  expect_a_fine_grid_agrees(:soil_on_rock)
+}
+
+test "with min-area and layers, the default grid is within 1% of grid 200" {
+  set_time_limit(120s)
+  expect_a_fine_grid_agrees(:layered_with_min_area)
+}
+
+test "with a raised min-depth, the default grid is within 1% of grid 200" {
+  set_time_limit(120s)
+  expect_a_fine_grid_agrees(:raised_min_depth)
 }
