@@ -70,6 +70,14 @@ pub fn Ground.point_at(self, distance: F64) -> Point {
   from.toward(@outline.point(next), share)
 }
 
+// Returns the index of the first vertex that's strictly between two places, and one past the last.
+pub fn Ground.vertices_between(self, left: F64, right: F64) -> (Int, Int) {
+  (
+    @distances.partition_point(distance => distance <= left),
+    @distances.partition_point(distance => distance < right),
+  )
+}
+
 // Returns the distances at which the ground reaches x and leaves it, which differ only at a
 // vertical face. The x has to be on the ground.
 pub fn Ground.distances_at(self, x: F64) -> (F64, F64) {

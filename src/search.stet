@@ -1,7 +1,8 @@
 // Looks for the weakest circle: first over a grid and at each detail of the section, and then
 // closely around the worst ones.
-import ./arc { Bend, bend_holding, bend_reaching, deepest, flattest }
+import ./arc { Arc, Bend, bend_holding, bend_reaching, deepest, flattest, slack }
 import ./bishop { Factor }
+import ./room { Floor, Pair }
 import ./section { Section }
 import ./stations { Reach }
 import ./tally { Tally, analysed }
@@ -173,31 +174,39 @@ fn worst_candidates(grid: Grid) -> List<Candidate> {
   minima
 }
 
+// The highest base that a circle stays above.
+fn floor_under(section: Section, trial: Trial) -> Floor? {
+  (from, to) = try ends(section, trial.left, trial.right)
+  arc = Arc(from, to, trial.bend)
+  layer = try section.strata.layers.first_where(layer => arc.depth_below(layer.base) <= slack)
+  Floor { section, base: layer.base }
+}
+
 // The circles that are one step from this one, in any of its three numbers.
 fn neighbours(section: Section, trial: Trial, step: F64) -> List<Trial> {
-  left_reach = Reach(section.ground, section.settings.left_end)
-  right_reach = Reach(section.ground, section.settings.right_end)
-  stride = step * (trial.right - trial.left)
-  moves = [-1.0, 0.0, 1.0]
+  own = Pair { left: trial.left, right: trial.right }
+  ring = own.ring(section, step)
   var found = List<Trial>()
-  for left_move in moves {
-    for right_move in moves {
-      left = (trial.left + left_move * stride).clamp(left_reach.low, left_reach.high)
-      right = (trial.right + right_move * stride).clamp(right_reach.low, right_reach.high)
-      for move in moves {
-        found.push_unique(Trial {
-          left,
-          right,
-          bend: (trial.bend + move * step).clamp(flattest, deepest),
-        })
-      }
-
-      // This lets a circle slide along a base that it touches, or a limit on its size.
-      if critical_bends(section, left, right).min_by(bend => (bend - trial.bend).abs())
-          is some(bend) {
-        found.push_unique(Trial { left, right, bend })
-      }
+  for pair in ring + [own] {
+    Pair { left, right } = pair
+    for move in [-1.0, 0.0, 1.0] {
+      found.push_unique(Trial {
+        left,
+        right,
+        bend: (trial.bend + move * step).clamp(flattest, deepest),
+      })
     }
+
+    // This lets a circle slide along a base that it touches, or a limit on its size.
+    if critical_bends(section, left, right).min_by(bend => (bend - trial.bend).abs())
+        is some(bend) {
+      found.push_unique(Trial { left, right, bend })
+    }
+  }
+
+  // To slide along both at once, its ends have to move by different amounts.
+  if floor_under(section, trial) is some(floor) {
+    for near in floor.brinks_on(ring) { found.push_unique(near) }
   }
 
   found.filter(near => near != trial)

@@ -370,19 +370,28 @@ test "the weakest wedge that's large enough is found in a wide section" {
     .is_near(2.0 * 55.81 * 31.7.to_radians().tan() / (8.14 * 8.14), 0.002)
 }
 
+const seam_under_sand = """
+  ground 0,9 30,9 39,0 69,0
+  layer sand weight 19 cohesion 6 friction 31
+  base 0,7.5 69,7.5
+  layer seam weight 18 cohesion 1 friction 15
+  base 0,7 69,7
+  layer clay weight 19 cohesion 100 friction 0
+  base 0,-25 69,-25
+  min-area 10
+  """
+
+test "refining slides along a base and min-area at once" {
+  section = section_of(seam_under_sand)
+  trial = Trial { left: 15.0, right: 32.0, bend: 0.1 }
+  var tally = Tally.new()
+  factor = tally.try_circle(section, trial) else panic("the circle is solved")
+  expect refine(edit tally, section, Candidate { trial, factor }).factor.is_near(2.618, 0.002)
+}
+
 // The separate model of a review confirmed this factor and the next.
 test "the weakest slip of 10 m2 is found in a seam under sand" {
-  expect lowest_factor("""
-    ground 0,9 30,9 39,0 69,0
-    layer sand weight 19 cohesion 6 friction 31
-    base 0,7.5 69,7.5
-    layer seam weight 18 cohesion 1 friction 15
-    base 0,7 69,7
-    layer clay weight 19 cohesion 100 friction 0
-    base 0,-25 69,-25
-    min-area 10
-    """)
-    .is_near(2.618, 0.002)
+  expect lowest_factor(seam_under_sand).is_near(2.618, 0.002)
 }
 
 test "the weakest slip that's 1.5 m deep is found in a top layer of 2 m" {

@@ -43,8 +43,7 @@ pub fn ends(section: Section, left: F64, right: F64) -> (Point, Point)? {
 // The ground is straight between its vertices, so only a vertex can dip below the arc.
 fn leaves_ground(section: Section, trial: Trial, arc: Arc) -> Bool {
   ground = section.ground
-  first = ground.distances.partition_point(distance => distance <= trial.left)
-  beyond = ground.distances.partition_point(distance => distance < trial.right)
+  (first, beyond) = ground.vertices_between(trial.left, trial.right)
   for i in first..beyond {
     if arc.passes_above(ground.outline.point(i)) { return true }
   }

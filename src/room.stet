@@ -1,0 +1,98 @@
+// The room that there is for a slip above one base.
+//
+// A slip in a weak layer has to be deep and large enough to count, and yet stay out of what's
+// below. Few pairs of ends may leave room for that, and the weakest is often one that only just
+// does. This module finds those by geometry alone, and solves no circle.
+import ./arc { Arc, bend_allowed, deepest, flattest }
+import ./outline { Outline }
+import ./section { Section }
+import ./stations { Reach }
+import ./trial { Trial, ends }
+
+// A circle's two ends, as distances along the ground.
+pub data Pair { left: F64, right: F64 }
+
+fn Pair.middle(self, other: Pair) -> Pair {
+  Pair { left: (@left + other.left) / 2.0, right: (@right + other.right) / 2.0 }
+}
+
+// The eight pairs around this one, in order. Each end moves by a share of the distance between
+// them, and keeps to its range.
+pub fn Pair.ring(self, section: Section, step: F64) -> List<Pair> {
+  left_reach = Reach(section.ground, section.settings.left_end)
+  right_reach = Reach(section.ground, section.settings.right_end)
+  stride = step * (@right - @left)
+  moves = [(-1, -1), (-1, 0), (-1, 1), (0, 1), (1, 1), (1, 0), (1, -1), (0, -1)]
+  moves.map(((left, right)) => Pair {
+    left: (@left + F64(left) * stride).clamp(left_reach.low, left_reach.high),
+    right: (@right + F64(right) * stride).clamp(right_reach.low, right_reach.high),
+  })
+}
+
+// The deepest circle between a pair of ends that stays above the base. It counts if its size is 1
+// or more. Below that, the size tells how near it comes.
+pub data Room { pair: Pair, bend: F64, size: F64 }
+
+const no_room = -F64.infinity()
+
+type Fit = cramped | touches_base | clears_base
+
+fn Room.fit(self) -> Fit {
+  if @size < 1.0 { :cramped } else if @bend < deepest { :touches_base } else { :clears_base }
+}
+
+fn Room.trial(self) -> Trial {
+  Trial { left: @pair.left, right: @pair.right, bend: @bend.clamp(flattest, deepest) }
+}
+
+// A base that circles are to stay above.
+pub data Floor { section: read Section, base: read Outline }
+
+pub fn Floor.room(self, pair: Pair) -> Room {
+  (ground, settings) = (@section.ground, @section.settings)
+  nothing = Room { pair, bend: 0.0, size: no_room }
+  (from, to) = ends(@section, pair.left, pair.right) else return nothing
+  bend = bend_allowed(from, to, @base, 0.0)
+  if bend <= 0.0 { return nothing }
+
+  arc = Arc(from, to, bend.clamp(flattest, deepest))
+  var size = min(bend / flattest, arc.depth_below(ground.outline) / settings.min_depth)
+  if settings.min_area is some(least) { size = min(size, arc.area_below(ground.outline) / least) }
+
+  // It doesn't count if it leaves the ground either.
+  (first, beyond) = ground.vertices_between(pair.left, pair.right)
+  for i in first..beyond {
+    corner = ground.outline.point(i)
+    if arc.passes_above(corner) {
+      size = min(size, 1.0 - (arc.centre.distance_to(corner) - arc.radius) / settings.min_depth)
+    }
+  }
+
+  Room { pair, bend, size }
+}
+
+// If two rooms don't fit in the same way, a circle between them is at two limits at once. It may
+// touch the base and only just count, or be the deepest arc and do either.
+fn Floor.brink(self, one: Room, other: Room) -> Trial? {
+  if one.fit() == other.fit() { return none }
+
+  var inside = one, outside = other
+  if one.fit() == :cramped or other.fit() == :touches_base { swap(edit inside, edit outside) }
+  for _ in 0..20 {
+    middle = @room(inside.pair.middle(outside.pair))
+    if middle.fit() == inside.fit() { inside = middle } else { outside = middle }
+  }
+
+  inside.trial()
+}
+
+// The circles at two limits at once, wherever a line of them crosses a ring of pairs.
+pub fn Floor.brinks_on(self, ring: [Pair]) -> List<Trial> {
+  rooms = ring.map(pair => @room(pair))
+  var found = List<Trial>()
+  for i, room in rooms {
+    found.push(@brink(room, rooms[(i + 1) % rooms.size]) else continue)
+  }
+
+  found
+}
