@@ -96,3 +96,20 @@ pub fn Floor.brinks_on(self, ring: [Pair]) -> List<Trial> {
 
   found
 }
+
+// The circles to try at one cell of a grid of rooms. If it's cramped, they're the nearest that
+// count.
+pub fn Floor.trials_at(self, rooms: [List<Room>], row: Int, column: Int) -> List<Trial> {
+  own = rooms[row][column]
+  match own.fit() {
+    :touches_base => return [own.trial()]
+    :clears_base => return []  // The main grid has the deepest arcs.
+    :cramped => {}
+  }
+
+  sides = [(-1, 0), (1, 0), (0, -1), (0, 1)].map(((down, across)) => {
+    rooms.get(row + down)?.get(column + across)
+  })
+
+  sides.filter_map(side => @brink(own, try side))
+}

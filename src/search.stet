@@ -1,5 +1,5 @@
-// Looks for the weakest circle: first over a grid and at each detail of the section, and then
-// closely around the worst ones.
+// Looks for the weakest circle: first over a grid, at each detail of the section and above each
+// base, and then closely around the worst ones.
 import ./arc { Arc, Bend, bend_holding, bend_reaching, deepest, flattest, slack }
 import ./bishop { Factor }
 import ./room { Floor, Pair }
@@ -103,17 +103,12 @@ fn trials_around(section: Section, place: F64, size: F64) -> List<Trial> {
 
 // From the smallest slip that counts, up to those that the grid's even steps would find.
 fn detail_sizes(section: Section) -> List<F64> {
-  step = section.ground.length() / F64(section.settings.grid)
-  var sizes = List<F64>(), size = section.settings.min_depth
-  while size <= 2.0 * step {
-    sizes.push(size)
-    size *= 2.0
-  }
+  var sizes = stations.small_sizes(section)
 
   // Those may all be too small, so these are about as long as a slip that's just large enough.
   if section.settings.min_area is some(least) {
     lengths = [1.0, 1.5, 2.0, 3.0, 4.0, 6.0].map(times => times * least.sqrt())
-    sizes.append(lengths.filter(length => length <= 2.0 * step))
+    sizes.append(lengths.filter(length => length <= 2.0 * stations.even_step(section)))
   }
 
   sizes
@@ -138,6 +133,31 @@ fn scan_details(edit tally: Tally, section: Section) -> Grid {
   [row]
 }
 
+// The grid keeps one circle for each pair of ends, so a deep one can hide a slip in a weak layer.
+// This tries only the circles that go down to one layer's base.
+fn scan_layer(edit tally: Tally, section: Section, layer: Size) -> Grid {
+  claim identical(tally.history, old tally.history + analysed())
+  claim if (old tally).keeps_to_min_area(section) { tally.keeps_to_min_area(section) }
+
+  floor = Floor { section, base: section.strata.layers[layer].base }
+  lefts = stations.for_layer(section, layer, Reach(section.ground, section.settings.left_end))
+  rights = stations.for_layer(section, layer, Reach(section.ground, section.settings.right_end))
+  rooms = lefts.map(left => rights.map(right => floor.room(Pair { left, right })))
+  var grid: Grid = []
+  for row in 0..lefts.size {
+    invariant identical(tally.history, old tally.history + analysed())
+
+    var cells = List<Candidate?>()
+    for column in 0..rights.size {
+      cells.push(weakest_of(edit tally, section, floor.trials_at(rooms, row, column)))
+    }
+
+    grid.push(cells)
+  }
+
+  grid
+}
+
 fn is_local_minimum(grid: Grid, row: Int, column: Int, factor: Factor) -> Bool {
   for near_row in row - 1..=row + 1 {
     for near_column in column - 1..=column + 1 {
@@ -150,9 +170,8 @@ fn is_local_minimum(grid: Grid, row: Int, column: Int, factor: Factor) -> Bool {
   true
 }
 
-// The lowest factors would all be neighbours, and refine to the same circle. So the bottom of each
-// separate hollow comes first, and the others only fill the places that are left.
-fn worst_candidates(grid: Grid) -> List<Candidate> {
+// Returns the candidates at the bottom of a hollow, and the others.
+fn split_by_hollow(grid: Grid) -> (List<Candidate>, List<Candidate>) {
   var minima = List<Candidate>(), others = List<Candidate>()
   for row, cells in grid {
     for column, cell in cells {
@@ -167,11 +186,22 @@ fn worst_candidates(grid: Grid) -> List<Candidate> {
     }
   }
 
-  minima.sort_by(candidate => candidate.factor)
-  others.sort_by(candidate => candidate.factor)
-  minima.append(others)
-  minima.truncate(candidates_to_refine)
-  minima
+  (minima, others)
+}
+
+fn weakest_few(candidates: [Candidate]) -> List<Candidate> {
+  var few = candidates.sorted_by(candidate => candidate.factor)
+  few.truncate(candidates_to_refine)
+  few
+}
+
+// The lowest factors would all be neighbours, and refine to the same circle. So the bottom of each
+// separate hollow comes first, and the others only fill the places that are left.
+fn worst_candidates(grid: Grid) -> List<Candidate> {
+  (minima, others) = split_by_hollow(grid)
+  var worst = weakest_few(minima) + weakest_few(others)
+  worst.truncate(candidates_to_refine)
+  worst
 }
 
 // The highest base that a circle stays above.
@@ -277,8 +307,16 @@ pub fn search(section: Section) -> Tally {
   var tally = Tally.new()
   grid = scan(edit tally, section)
   details = scan_details(edit tally, section)
+  var in_layers = List<Candidate>()
+  for layer in 0..section.strata.layers.size {
+    invariant identical(tally.history, analysed())
+    invariant tally.keeps_to_min_area(section)
+
+    in_layers.append(split_by_hollow(scan_layer(edit tally, section, layer)).0)
+  }
+
   var refined = List<Candidate>()
-  for candidate in worst_candidates(grid) + worst_candidates(details) {
+  for candidate in worst_candidates(grid) + worst_candidates(details) + weakest_few(in_layers) {
     invariant identical(tally.history, analysed())
     invariant tally.keeps_to_min_area(section)
 

@@ -61,6 +61,16 @@ fn outcrop(base: Outline, ground: Ground, from: F64, to: F64) -> F64? {
   buried
 }
 
+// Where a base comes out of the ground, between each two turns.
+fn outcrops(base: Outline, ground: Ground, turns: [F64]) -> List<F64> {
+  var places = List<F64>()
+  for i in 1..turns.size {
+    places.push(outcrop(base, ground, turns[i - 1], turns[i]) else continue)
+  }
+
+  places
+}
+
 // Sorts the places, and drops any that's within `spacing` metres of the one before.
 fn tidied(places: [F64], spacing: F64 = 0.001) -> List<F64> {
   var kept = List<F64>()
@@ -76,11 +86,7 @@ fn landmarks(section: Section) -> List<F64> {
   ground = section.ground
   turns = corners(ground, section.settings.grid)
   var places = copy turns
-  for layer in section.strata.layers {
-    for i in 1..turns.size {
-      if outcrop(layer.base, ground, turns[i - 1], turns[i]) is some(place) { places.push(place) }
-    }
-  }
+  for layer in section.strata.layers { places.append(outcrops(layer.base, ground, turns)) }
 
   for load in section.loads {
     places.extend([ground.distances_at(load.span.low).1, ground.distances_at(load.span.high).0])
@@ -102,6 +108,40 @@ pub fn within(section: Section, reach: Reach) -> List<F64> {
   for i in 1..marks.size {
     gap = marks[i] - marks[i - 1]
     places.extend([marks[i - 1] - gap, marks[i - 1] + gap / 2.0, marks[i] + gap])
+  }
+
+  tidied(places.filter(place => reach.low <= place <= reach.high))
+}
+
+// Lengths that double, from the smallest slip that counts up to those that the even steps would
+// find.
+pub fn small_sizes(section: Section) -> List<F64> {
+  var sizes = List<F64>(), size = section.settings.min_depth
+  while size <= 2.0 * even_step(section) {
+    sizes.push(size)
+    size *= 2.0
+  }
+
+  sizes
+}
+
+pub fn even_step(section: Section) -> F64 { section.ground.length() / F64(section.settings.grid) }
+
+// How many of a layer's outcrops, and of the ground's corners, get closer stations.
+const closely_searched = 4
+
+// Returns the stations for slips that stay within a layer or above it. There are more of them near
+// where it comes out of the ground, and near the main corners.
+pub fn for_layer(section: Section, layer: Size, reach: Reach) -> List<F64> {
+  ground = section.ground
+  turns = corners(ground, section.settings.grid)
+  top_and_bottom = section.strata.layers[max(layer - 1, 0)..layer + 1]
+  exposed = top_and_bottom.flat_map(each => outcrops(each.base, ground, turns))
+  main = corners(ground, closely_searched)
+
+  var places = within(section, reach)
+  for mark in exposed.first_items(closely_searched) + main[1..main.size - 1] {
+    for size in small_sizes(section) { places.extend([mark - size, mark + size]) }
   }
 
   tidied(places.filter(place => reach.low <= place <= reach.high))

@@ -33,3 +33,21 @@ test "a range that ends at a vertical face takes in the whole face" {
     section_of("ground 0,5 10,5 10,0 20,0\nlayer a weight 1 cohesion 1 friction 1\nbase 0,-1 20,-1")
   expect Reach(section.ground, Span { low: 10.0, high: 10.0 }) == Reach { low: 10.0, high: 15.0 }
 }
+
+test "a layer has closer stations around its outcrops, which a deeper layer doesn't get" {
+  section = section_of("""
+    ground 0,10 100,10 100,0 200,0
+    layer clay weight 20 cohesion 9 friction 20
+    base 0,4.7 200,4.7
+    layer sand weight 20 cohesion 1 friction 30
+    base 0,-9 200,-9
+    layer till weight 20 cohesion 9 friction 30
+    base 0,-19 200,-19
+    """)
+  reach = Reach { low: 104.5, high: 105.9 }
+  has_both = [0, 1, 2].map(layer => {
+    for_layer(section, layer, reach).count(place => (place - 105.3).abs().is_near(0.5, 1e-6)) == 2
+  })
+
+  expect has_both == [true, true, false]
+}
