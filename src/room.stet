@@ -3,7 +3,7 @@
 // A slip in a weak layer has to be deep and large enough to count, and yet stay out of what's
 // below. Few pairs of ends may leave room for that, and the weakest is often one that only just
 // does. This module finds those by geometry alone, and solves no circle.
-import ./arc { Arc, bend_allowed, deepest, flattest }
+import ./arc { Arc, bend_allowed, bend_holding, deepest, flattest }
 import ./outline { Outline }
 import ./section { Section }
 import ./stations { Reach }
@@ -17,15 +17,18 @@ fn Pair.middle(self, other: Pair) -> Pair {
 }
 
 // The eight pairs around this one, in order. Each end moves by a share of the distance between
-// them, and keeps to its range.
-pub fn Pair.ring(self, section: Section, step: F64) -> List<Pair> {
+// them, and keeps to its range. The ring may be turned by an angle.
+pub fn Pair.ring(self, section: Section, step: F64, turn: F64 = 0.0) -> List<Pair> {
   left_reach = Reach(section.ground, section.settings.left_end)
   right_reach = Reach(section.ground, section.settings.right_end)
   stride = step * (@right - @left)
+  (along, across) = (stride * turn.cos(), stride * turn.sin())
   moves = [(-1, -1), (-1, 0), (-1, 1), (0, 1), (1, 1), (1, 0), (1, -1), (0, -1)]
   moves.map(((left, right)) => Pair {
-    left: (@left + F64(left) * stride).clamp(left_reach.low, left_reach.high),
-    right: (@right + F64(right) * stride).clamp(right_reach.low, right_reach.high),
+    left: (@left + F64(left) * along - F64(right) * across).clamp(left_reach.low, left_reach.high),
+    right: (@right + F64(left) * across + F64(right) * along).clamp(
+      right_reach.low, right_reach.high,
+    ),
   })
 }
 
@@ -34,12 +37,16 @@ pub fn Pair.ring(self, section: Section, step: F64) -> List<Pair> {
 pub data Room { pair: Pair, bend: F64, size: F64 }
 
 const no_room = -F64.infinity()
+const widest_step = 0.125
 
 type Fit = cramped | touches_base | clears_base
 
 fn Room.fit(self) -> Fit {
   if @size < 1.0 { :cramped } else if @bend < deepest { :touches_base } else { :clears_base }
 }
+
+// Under level ground, many rooms differ only by rounding.
+fn Room.exceeds(self, other: Room) -> Bool { @size > other.size + 1e-6 }
 
 fn Room.trial(self) -> Trial {
   Trial { left: @pair.left, right: @pair.right, bend: @bend.clamp(flattest, deepest) }
@@ -97,6 +104,56 @@ pub fn Floor.brinks_on(self, ring: [Pair]) -> List<Trial> {
   found
 }
 
+// Closes in on the most room between two pairs, from one between them that has more than either.
+fn Floor.widest_between(self, before: Room, start: Room, after: Room) -> Room {
+  var low = before, best = start, high = after
+  for _ in 0..12 {
+    if best.fit() != :cramped { break }
+    (lower, higher) = (@room(low.pair.middle(best.pair)), @room(high.pair.middle(best.pair)))
+    (low, best, high) = if lower.size > max(best.size, higher.size) {
+      (low, lower, best)
+    } else if higher.size > best.size {
+      (best, higher, high)
+    } else {
+      (lower, best, higher)
+    }
+  }
+
+  best
+}
+
+// Moves both ends toward more room, until there's enough or no more to be had. The way may be along
+// a narrow ridge, so each ring is turned from the last.
+fn Floor.widest_near(self, start: Room) -> Room {
+  var best = start, step = widest_step
+  for round in 0..200 {
+    if best.fit() != :cramped or step < 1e-4 { break }
+    near = best.pair.ring(@section, step, turn: 0.3 * F64(round)).map(pair => @room(pair))
+    if near.max_by(room => room.size) is some(wider) and wider.exceeds(best) {
+      best = wider
+      step = min(step * 1.5, widest_step)
+    } else {
+      step *= 0.75
+    }
+  }
+
+  best
+}
+
+// The room's own circle if it counts, or else the one that goes no deeper than it has to.
+fn Floor.least_cut(self, room: Room) -> Trial? {
+  if room.fit() != :cramped { return room.trial() }
+
+  (from, to) = try ends(@section, room.pair.left, room.pair.right)
+  (surface, settings) = (@section.ground.outline, @section.settings)
+  var bend = bend_allowed(from, to, surface, settings.min_depth)
+  if settings.min_area is some(least) {
+    if bend_holding(from, to, surface, least) is some(holding) { bend = max(bend, holding) }
+  }
+
+  Room { ..room, bend }.trial()
+}
+
 // The circles to try at one cell of a grid of rooms. If it's cramped, they're the nearest that
 // count.
 pub fn Floor.trials_at(self, rooms: [List<Room>], row: Int, column: Int) -> List<Trial> {
@@ -111,5 +168,19 @@ pub fn Floor.trials_at(self, rooms: [List<Room>], row: Int, column: Int) -> List
     rooms.get(row + down)?.get(column + across)
   })
 
-  sides.filter_map(side => @brink(own, try side))
+  found = sides.filter_map(side => @brink(own, try side))
+
+  // All of the pairs that have room may lie between the stations, near one that comes closest.
+  var widest = List<Room>()
+  for line in sides.chunks(2) {
+    if line is [some(before), some(after)] and own.exceeds(before) and own.exceeds(after) {
+      widest.push(@widest_between(before, own, after))
+    }
+  }
+
+  if own.size > no_room and sides.all(side => side is not some(near) or own.exceeds(near)) {
+    widest.push(@widest_near(own))
+  }
+
+  found + widest.filter_map(room => @least_cut(room))
 }
