@@ -63,8 +63,17 @@ pub fn Floor.room(self, pair: Pair) -> Room {
   if bend <= 0.0 { return nothing }
 
   arc = Arc(from, to, bend.clamp(flattest, deepest))
-  var size = min(bend / flattest, arc.depth_below(ground.outline) / settings.min_depth)
-  if settings.min_area is some(least) { size = min(size, arc.area_below(ground.outline) / least) }
+  var size = bend / flattest, mean_depth = 0.0
+  if settings.min_area is some(least) {
+    area = arc.area_below(ground.outline)
+    size = min(size, area / least)
+    mean_depth = area / (to.x - from.x)
+  }
+
+  // The greatest depth is slow to find, and it's at least the mean.
+  if mean_depth < size * settings.min_depth {
+    size = min(size, arc.depth_below(ground.outline) / settings.min_depth)
+  }
 
   // It doesn't count if it leaves the ground either.
   (first, beyond) = ground.vertices_between(pair.left, pair.right)
@@ -109,6 +118,7 @@ fn Floor.widest_between(self, before: Room, start: Room, after: Room) -> Room {
   var low = before, best = start, high = after
   for _ in 0..12 {
     if best.fit() != :cramped { break }
+    if 1.0 - best.size > 4.0 * (best.size - min(low.size, high.size)) { break }  // It's too flat.
     (lower, higher) = (@room(low.pair.middle(best.pair)), @room(high.pair.middle(best.pair)))
     (low, best, high) = if lower.size > max(best.size, higher.size) {
       (low, lower, best)
@@ -128,6 +138,7 @@ fn Floor.widest_near(self, start: Room) -> Room {
   var best = start, step = widest_step
   for round in 0..200 {
     if best.fit() != :cramped or step < 1e-4 { break }
+    if 1.0 - best.size > 50.0 * step { break }  // Such small steps won't make up what's missing.
     near = best.pair.ring(@section, step, turn: 0.3 * F64(round)).map(pair => @room(pair))
     if near.max_by(room => room.size) is some(wider) and wider.exceeds(best) {
       best = wider
@@ -140,9 +151,11 @@ fn Floor.widest_near(self, start: Room) -> Room {
   best
 }
 
-// The room's own circle if it counts, or else the one that goes no deeper than it has to.
+// The room's own circle if it counts, or if it's half that size, the one that cuts into the next
+// layer no more than it has to.
 fn Floor.least_cut(self, room: Room) -> Trial? {
   if room.fit() != :cramped { return room.trial() }
+  if room.size < 0.5 { return none }
 
   (from, to) = try ends(@section, room.pair.left, room.pair.right)
   (surface, settings) = (@section.ground.outline, @section.settings)

@@ -10,6 +10,7 @@ import ./trial { Trial, analyse, ends }
 
 const bend_steps = 8
 const candidates_to_refine = 16
+const layer_candidates_to_refine = 8
 
 // Refining moves each end by a share of the distance between the ends, and the bend by that share.
 const first_step = 0.125
@@ -18,16 +19,27 @@ const last_stride = 0.001  // metres, to end well within the margin that counts 
 const max_rounds = 400
 const least_gain = 1e-9  // as a share of the factor, which is solved no more closely than this
 
-// Circles that are within this step of each other would refine to the same one.
+// Circles that are within this step of each other would refine to the same one. If a circle's own
+// step is smaller still, it's creeping along a narrow valley, and the wider margin applies.
 const same_step = 0.002
+const same_valley = 0.02
 
 data Candidate { trial: Trial, factor: Factor }
 
 // The factor jumps or turns sharply at the bends where an arc is just deep or large enough to
 // count, or just touches a base, so the weakest circle is often at one of them.
 fn critical_bends(section: Section, left: F64, right: F64) -> List<Bend> {
+  touching_bends(section, left, right) + least_bends(section, left, right)
+}
+
+fn touching_bends(section: Section, left: F64, right: F64) -> List<Bend> {
   (from, to) = ends(section, left, right) else return []
-  var bends = section.strata.layers.filter_map(layer => bend_reaching(from, to, layer.base, 0.0))
+  section.strata.layers.filter_map(layer => bend_reaching(from, to, layer.base, 0.0))
+}
+
+fn least_bends(section: Section, left: F64, right: F64) -> List<Bend> {
+  (from, to) = ends(section, left, right) else return []
+  var bends = List<Bend>()
   if bend_reaching(from, to, section.ground.outline, section.settings.min_depth) is some(bend) {
     bends.push(bend)
   }
@@ -53,10 +65,10 @@ fn weakest_of(edit tally: Tally, section: Section, trials: [Trial]) -> Candidate
   weakest
 }
 
-// The circles that the grid tries between two stations.
+// The circles that the grid tries between two stations. `scan_layer` has those that touch a base.
 fn first_trials(section: Section, left: F64, right: F64) -> List<Trial> {
   if left >= right { return [] }
-  var bends = critical_bends(section, left, right)
+  var bends = least_bends(section, left, right)
   for i in 1..=bend_steps { bends.push(F64(i) / F64(bend_steps)) }
   bends.map(bend => Trial { left, right, bend })
 }
@@ -94,6 +106,7 @@ fn trials_around(section: Section, place: F64, size: F64) -> List<Trial> {
     left = (place - back).clamp(left_reach.low, left_reach.high)
     right = (place + ahead).clamp(right_reach.low, right_reach.high)
     if place - size <= left and right <= place + size {
+      trials.append(touching_bends(section, left, right).map(bend => Trial { left, right, bend }))
       trials.append(first_trials(section, left, right))
     }
   }
@@ -189,9 +202,9 @@ fn split_by_hollow(grid: Grid) -> (List<Candidate>, List<Candidate>) {
   (minima, others)
 }
 
-fn weakest_few(candidates: [Candidate]) -> List<Candidate> {
+fn weakest_few(candidates: [Candidate], count: Size = candidates_to_refine) -> List<Candidate> {
   var few = candidates.sorted_by(candidate => candidate.factor)
-  few.truncate(candidates_to_refine)
+  few.truncate(count)
   few
 }
 
@@ -242,12 +255,13 @@ fn neighbours(section: Section, trial: Trial, step: F64) -> List<Trial> {
   found.filter(near => near != trial)
 }
 
-fn Candidate.supersedes(self, other: Candidate) -> Bool {
-  stride = same_step * (@trial.right - @trial.left)
+fn Candidate.supersedes(self, other: Candidate, step: F64) -> Bool {
+  margin = if step < same_step { same_valley } else { same_step }
+  stride = margin * (@trial.right - @trial.left)
   @factor <= other.factor
     and @trial.left.is_near(other.trial.left, stride)
     and @trial.right.is_near(other.trial.right, stride)
-    and @trial.bend.is_near(other.trial.bend, same_step)
+    and @trial.bend.is_near(other.trial.bend, margin)
 }
 
 // A pattern search. It moves to the weakest neighbour, or looks closer if none is weaker. It stops
@@ -265,7 +279,7 @@ fn refine(
   for _ in 0..max_rounds {
     invariant identical(tally.history, old tally.history + analysed())
 
-    if refined.any(known => known.supersedes(current)) { break }
+    if refined.any(known => known.supersedes(current, step)) { break }
     near = weakest_of(edit tally, section, neighbours(section, current.trial, step))
     if near is some(weaker) and weaker.factor < current.factor * (1.0 - least_gain) {
       current = weaker
@@ -316,7 +330,9 @@ pub fn search(section: Section) -> Tally {
   }
 
   var refined = List<Candidate>()
-  for candidate in worst_candidates(grid) + worst_candidates(details) + weakest_few(in_layers) {
+  for candidate in worst_candidates(grid)
+      + worst_candidates(details)
+      + weakest_few(in_layers, layer_candidates_to_refine) {
     invariant identical(tally.history, analysed())
     invariant tally.keeps_to_min_area(section)
 
