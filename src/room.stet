@@ -3,7 +3,7 @@
 // A slip in a weak layer has to be deep and large enough to count, and yet stay out of what's
 // below. Few pairs of ends may leave room for that, and the weakest is often one that only just
 // does. This module finds those by geometry alone, and solves no circle.
-import ./arc { Arc, bend_allowed, bend_holding, deepest, flattest }
+import ./arc { Arc, Bend, bend_allowed, bend_holding, deepest, flattest }
 import ./outline { Outline }
 import ./section { Section }
 import ./stations { Reach }
@@ -52,14 +52,14 @@ fn Room.trial(self) -> Trial {
   Trial { left: @pair.left, right: @pair.right, bend: @bend.clamp(flattest, deepest) }
 }
 
-// A base that circles are to stay above.
-pub data Floor { section: read Section, base: read Outline }
+// A base that circles are to stay above, and the most that they may bend.
+pub data Floor { section: read Section, base: read Outline, max_bend: Bend = deepest }
 
 pub fn Floor.room(self, pair: Pair) -> Room {
   (ground, settings) = (@section.ground, @section.settings)
   nothing = Room { pair, bend: 0.0, size: no_room }
   (from, to) = ends(@section, pair.left, pair.right) else return nothing
-  bend = bend_allowed(from, to, @base, 0.0)
+  bend = min(bend_allowed(from, to, @base, 0.0), @max_bend)
   if bend <= 0.0 { return nothing }
 
   arc = Arc(from, to, bend.clamp(flattest, deepest))

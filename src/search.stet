@@ -250,6 +250,11 @@ fn neighbours(section: Section, trial: Trial, step: F64) -> List<Trial> {
   // To slide along both at once, its ends have to move by different amounts.
   if floor_under(section, trial) is some(floor) {
     for near in floor.brinks_on(ring) { found.push_unique(near) }
+
+    // The flattest arc may be what holds it, in place of the base.
+    if trial.bend < 1.1 * flattest {
+      for near in Floor { ..floor, max_bend: flattest }.brinks_on(ring) { found.push_unique(near) }
+    }
   }
 
   found.filter(near => near != trial)

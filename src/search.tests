@@ -438,6 +438,18 @@ test "a slip is found that has to cut a little into a strong layer" {
     .is_near(4.298, 0.003)
 }
 
+test "refining slides along min-area and the flattest arc at once" {
+  expect lowest_factor("""
+    ground 0,10.4 87,10.4 101,0 141,0
+    layer soil weight 19 cohesion 5.3 friction 22
+    base 0,8.5 86.113,8.5 101,-0.176 141,-1.9
+    layer rock weight 22 cohesion 100 friction 40
+    base 0,-15.579 141,-15.579
+    min-area 22.7
+    """)
+    <= 4.33
+}
+
 // The slip of the whole face has 19.78 m2.
 test "raising min-area almost to the weakest slip's own area doesn't lose it" {
   ground = each(
