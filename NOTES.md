@@ -17,6 +17,8 @@ None.
    a dry one whose unit weights are its saturated ones less 9.81, however deep the water.
 10. The circle I'm shown never has less soil above it than the `min-area` that applies.
 11. Ground with a crack of no width is refused, and no other file is refused as having one.
+12. On cuts with a weak seam, with `min-area` over rock or in layers, or with a raised `min-depth`,
+    the default factor is at most 1% above the one with `grid 200`.
 
 ## Other rules
 - Coordinates are rounded to the millimetre, and lie within 1,000,000 m of 0.
@@ -29,6 +31,7 @@ None.
   after rounding.
 - A vertical step that goes through another base crosses it, even if it comes straight back. A base
   that ends against a step only touches it.
+- Only the ground is refused for a crack, and it is even at either of its ends.
 - A wall of no thickness counts for nothing. Circles go through `30,-9 30,4 30,-9` in the last base,
   though not through a wall 1 mm thick, and standing water doesn't press on one in the ground.
 - Loads may overlap, and then add up. A load, and a range for an end, has to lie on the ground.
@@ -66,7 +69,8 @@ None.
   the edge. The last base counts whether it's below the circle or beside it, as a wall of rock is. A
   radius of half the largest counts as the flattest arc. For `min-area`, the margin is a strip 1 cm
   thick and as long as the straight line between the circle's ends.
-- A range that leaves out part of the ground is only warned of if the circle is at its limit.
+- A range that leaves out part of the ground is only warned of if the circle is at its limit. A
+  separate slip that `min-depth` or `min-area` leaves out gets no warning.
 - There's also a warning if any circle was unconverged. Warnings are part of the report.
 - A circle that the search comes back to is tried, and counted, again.
 - If no circle is solved, the counts are still printed.

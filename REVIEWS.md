@@ -1,5 +1,8 @@
 # Reviews
 
+Bugs 1 to 4 are fixed, and a crack of no width is now refused. The owner has settled the other
+questions as the program behaves.
+
 ## 2027-01-07, after `min-area`
 
 **Tried.** 8,000 generated sections (benches, ditches, seams, pockets, water, ponds, earthquakes and
