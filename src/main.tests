@@ -9,6 +9,21 @@ fn with_tool(scene: fn()) {
   scenarios.run(main, autostart: false, files: [("in", slope)], scene)
 }
 
+pub fn run_on_file(section: Str, options: Str = "") -> CommandResult {
+  var result = CommandResult {}
+  scenarios.run(main, autostart: false, files: [("in", section)], () => {
+    result = run_command("{options} in")
+  })
+
+  result
+}
+
+pub fn run_on_input(section: Str, options: Str = "") -> CommandResult {
+  var result = CommandResult {}
+  with_tool(() => { result = run_command("{options} -", input: section) })
+  result
+}
+
 test "a section is read from a file or from standard input" with scenarios {
   with_tool(() => {
     result = run_command("in")
@@ -27,6 +42,21 @@ test "crossing boundaries are refused, and nothing is printed" with scenarios {
         + " at x = 60\n",
     }
   })
+}
+
+test "bases that cross by a millimetre are refused" with scenarios {
+  section = """
+    ground 0,10 20,10 40,0 60,0
+    layer sand weight 18 cohesion 2 friction 32
+    base 0,4 60,-2
+    layer clay weight 19 cohesion 15 friction 22
+    base 0,-9 30,1.001 60,-9
+    """
+  expect run_on_file(section) == CommandResult {
+    exit_code: 1,
+    stderr: "slope: line 5: soil boundaries cross: the base of clay is above the base of sand"
+      + " at x = 30\n",
+  }
 }
 
 test "a file with a part missing is refused, with no line to point to" with scenarios {
