@@ -88,8 +88,8 @@ spec fn is_nearly_as_large(near: F64, own: F64, chord: F64) -> Bool {
 // So a limit that's added to `analyse`, and not to `Edge`, breaks this.
 pub proof fn no_edge_leaves_room(section: Section, slip: Slip, near: Trial) {
   spec arc = slip.arc
-  spec from = section.ground.point_at(near.left)
-  spec to = section.ground.point_at(near.right)
+  spec from = section.ground.point_at(near.pair.left)
+  spec to = section.ground.point_at(near.pair.right)
   spec surface = section.ground.outline
 
   require every edge: Edge { not is_at(edge, section, slip) }

@@ -1,7 +1,6 @@
-import ./samples { section_of }
+import ./samples { circle, section_of }
 import ./search { search }
 import ./tally { Tally }
-import ./trial { Trial }
 
 const soil = "layer clay weight 20 cohesion 10 friction 25\nbase -50,-20 90,-20\n"
 const slope = "ground 0,10 20,10 40,0 60,0\n"
@@ -53,7 +52,7 @@ test "min-area is an edge only if it holds the circle back" {
 test "the margin at min-area is a strip 1 cm thick along the chord" {
   section = section_of(soil + slope)
   var tally = Tally.new()
-  _ = tally.try_circle(section, Trial { left: 10.0, right: 20.0 + 500.0.sqrt(), bend: 0.5 })
+  _ = tally.try_circle(section, circle(10.0, 20.0 + 500.0.sqrt(), 0.5))
   slip = tally.weakest else panic("the circle is solved")
   (thickness, edges) = each<(F64, List<Edge>)>((0.0099, [:min_area]), (0.0101, []))
   least = slip.arc.area_below(section.ground.outline) - thickness * 1000.0.sqrt()
@@ -104,7 +103,7 @@ test "a circle at the largest radius is the flattest, whatever its bend" {
   section = section_of(sand_cliff(9000))
   (left, is_near_limit) = each((19.9, true), (19.0, false))
   var tally = Tally.new()
-  _ = tally.try_circle(section, Trial { left, right: 9020.0, bend: 0.5 })
+  _ = tally.try_circle(section, circle(left, 9020.0, 0.5))
   slip = tally.weakest else panic("the circle is solved")
   expect reached(section, slip) == if is_near_limit { [Edge.flattest_arc] } else { [] }
 }

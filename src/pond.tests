@@ -1,4 +1,4 @@
-import ./samples { in_case, section_of }
+import ./samples { circle, in_case, section_of }
 import ./search { search }
 import ./section { Section }
 import ./trial { Slip, Trial, analyse }
@@ -13,16 +13,8 @@ const clay = "\nlayer clay weight 20 cohesion 40 friction 0\nbase 0,-9 40,-9"
 test "water on the open side of a vertical face thrusts at a third of its depth" {
   behind = each(-2, 3, 5)
   (ground, water, trial) = each(
-    (
-      "0,0 20,0 20,6 40,6",
-      "0,3 20,3 20,{behind} 40,{behind}",
-      Trial { left: 20.0, right: 32.0, bend: 0.4 },
-    ),
-    (
-      "0,6 20,6 20,0 40,0",
-      "0,{behind} 20,{behind} 20,3 40,3",
-      Trial { left: 14.0, right: 26.0, bend: 0.4 },
-    ),
+    ("0,0 20,0 20,6 40,6", "0,3 20,3 20,{behind} 40,{behind}", circle(20.0, 32.0, 0.4)),
+    ("0,6 20,6 20,0 40,0", "0,{behind} 20,{behind} 20,3 40,3", circle(14.0, 26.0, 0.4)),
   )
   slip = slip_of("ground {ground}{clay}", "water {water}\nponded", trial)
   [slice] =
@@ -33,11 +25,11 @@ test "water on the open side of a vertical face thrusts at a third of its depth"
 }
 
 test "a pond against a slope weighs what its area does, and presses at right angles" {
-  slip = slip_of("ground 0,5 10,5 20,0 40,0" + clay, "water 0,3 40,3\nponded", Trial {
-    left: 7.0,
-    right: 10.0 + 125.0.sqrt() + 2.0,
-    bend: 0.6,
-  })
+  slip = slip_of(
+    "ground 0,5 10,5 20,0 40,0" + clay,
+    "water 0,3 40,3\nponded",
+    circle(7.0, 10.0 + 125.0.sqrt() + 2.0, 0.6),
+  )
 
   expect slip.slices.sum(slice => slice.pond.force).is_near(9.81 * (9.0 + 6.0), 0.01)
   expect slip.slices.sum(slice => slice.thrust.force).is_near(-9.81 * 4.5, 1e-9)
@@ -45,7 +37,7 @@ test "a pond against a slope weighs what its area does, and presses at right ang
 
 test "ponded changes nothing while the water is underground" {
   text = "ground 0,5 10,5 20,0 40,0\nwater 0,3 40,-9" + clay
-  trial = Trial { left: 7.0, right: 24.0, bend: 0.6 }
+  trial = circle(7.0, 24.0, 0.6)
   expect slip_of(text, "ponded", trial) == slip_of(text, "", trial)
 }
 
@@ -127,11 +119,10 @@ test "under level water, each circle ends as it does in dry soil of the buoyant 
   length: Decimetres,
   tenths: Tenths,
 ) {
-  expect_circle_matches(seabed, Trial {
-    left: F64(left) / 10.0,
-    right: F64(left + length) / 10.0,
-    bend: F64(tenths) / 10.0,
-  })
+  expect_circle_matches(
+    seabed,
+    circle(F64(left) / 10.0, F64(left + length) / 10.0, F64(tenths) / 10.0),
+  )
 }
 
 test "a tiny circle in a soil that nearly floats matches too, as does one that's just awash" {
@@ -144,8 +135,8 @@ test "a tiny circle in a soil that nearly floats matches too, as does one that's
     depth: each(Depth.all),
   }
 
-  expect_circle_matches(seabed, Trial { left: 8.0, right: 8.1, bend: 0.3 })
-  expect_circle_matches(seabed, Trial { left: 0.1, right: 5.2, bend: 0.1 })
+  expect_circle_matches(seabed, circle(8.0, 8.1, 0.3))
+  expect_circle_matches(seabed, circle(0.1, 5.2, 0.1))
 }
 
 fn expect_circle_matches(seabed: Seabed, trial: Trial) {
@@ -179,7 +170,7 @@ test "a sliver off a vertical face of sand has the dry factor, however deep the 
     layer sand weight {weight} cohesion 0 friction 35
     base {x},-13 {x + 28.0},-13
     """)
-  trial = Trial { left: 7.989, right: 11.0, bend: 0.01 }
+  trial = circle(7.989, 11.0, 0.01)
   expected = slip_of(texts[1], "", trial).factor
   drowned = slip_of(texts[0], "ponded\nwater {x},{depth} {x + 28.0},{depth}", trial)
   expect drowned.factor.is_near(expected, 0.005 * expected)

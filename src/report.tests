@@ -1,8 +1,7 @@
 import ./design { Case }
 import ./model
-import ./samples { in_case, layered, section_of }
+import ./samples { circle, in_case, layered, section_of }
 import ./search { search }
-import ./trial { Trial }
 import ./verdict { judge }
 
 fn report_on(text: Str) -> Text {
@@ -103,9 +102,9 @@ test "the report has the tally's own circle and counts" {
   section = section_of(slope + clay)
   var tally = Tally.new()
   for trial in [
-    Trial { left: 10.0, right: 20.0 + 500.0.sqrt(), bend: 0.5 },
-    Trial { left: 2.0, right: 2.0, bend: 0.5 },
-    Trial { left: 2.0, right: 12.0, bend: 0.5 },
+    circle(10.0, 20.0 + 500.0.sqrt(), 0.5),
+    circle(2.0, 2.0, 0.5),
+    circle(2.0, 12.0, 0.5),
   ] {
     _ = tally.try_circle(section, trial)
   }
@@ -122,7 +121,7 @@ test "the report has the tally's own circle and counts" {
 test "with min-area, the circle's area follows its ends" {
   section = section_of(slope + clay + "min-area 20")
   var tally = Tally.new()
-  _ = tally.try_circle(section, Trial { left: 10.0, right: 20.0 + 500.0.sqrt(), bend: 0.5 })
+  _ = tally.try_circle(section, circle(10.0, 20.0 + 500.0.sqrt(), 0.5))
   expect (write(section, tally) else "").lines()[2..5] == [
     "Slip: from (10.000, 10.000) to (40.000, 0.000), sliding right",
     "Area: 159.82 m2",
@@ -134,7 +133,7 @@ test "the circles that are too small are counted last" {
   section = section_of(slope + clay + "min-area 20")
   var tally = Tally.new()
   for (left, right) in [(2.0, 12.0), (2.0, 2.0), (0.0, 20.0), (25.0, 30.0)] {
-    _ = tally.try_circle(section, Trial { left, right, bend: 0.5 })
+    _ = tally.try_circle(section, circle(left, right, 0.5))
   }
 
   expect counts(tally).lines()[1]
@@ -161,7 +160,7 @@ test "each warning is given when it applies, and not otherwise" {
 test "a small m-alpha at a steep upper end isn't warned of" {
   section = section_of(slope + "layer clay weight 20 cohesion 30 friction 1\nbase 0,-30 60,-30")
   var tally = Tally.new()
-  _ = tally.try_circle(section, Trial { left: 15.0, right: 42.0, bend: 1.0 })
+  _ = tally.try_circle(section, circle(15.0, 42.0, 1.0))
   slip = tally.weakest else panic("the circle is solved")
   expect slip.slices[0].m_alpha(slip.factor) < 0.2 and not has_unreliable_toe(slip)
 }

@@ -5,32 +5,9 @@
 // does. This module finds those by geometry alone, and solves no circle.
 import ./arc { Arc, Bend, bend_allowed, bend_holding, deepest, flattest }
 import ./outline { Outline }
+import ./pair { Pair, Reaches }
 import ./section { Section }
-import ./stations { Reach }
 import ./trial { Trial, ends }
-
-// A circle's two ends, as distances along the ground.
-pub data Pair { left: F64, right: F64 }
-
-fn Pair.middle(self, other: Pair) -> Pair {
-  Pair { left: (@left + other.left) / 2.0, right: (@right + other.right) / 2.0 }
-}
-
-// The eight pairs around this one, in order. Each end moves by a share of the distance between
-// them, and keeps to its range. The ring may be turned by an angle.
-pub fn Pair.ring(self, section: Section, step: F64, turn: F64 = 0.0) -> List<Pair> {
-  left_reach = Reach(section.ground, section.settings.left_end)
-  right_reach = Reach(section.ground, section.settings.right_end)
-  stride = step * (@right - @left)
-  (along, across) = (stride * turn.cos(), stride * turn.sin())
-  moves = [(-1, -1), (-1, 0), (-1, 1), (0, 1), (1, 1), (1, 0), (1, -1), (0, -1)]
-  moves.map(((left, right)) => Pair {
-    left: (@left + F64(left) * along - F64(right) * across).clamp(left_reach.low, left_reach.high),
-    right: (@right + F64(left) * across + F64(right) * along).clamp(
-      right_reach.low, right_reach.high,
-    ),
-  })
-}
 
 // The deepest circle between a pair of ends that stays above the base. It counts if its size is 1
 // or more. Below that, the size tells how near it comes.
@@ -48,17 +25,20 @@ fn Room.fit(self) -> Fit {
 // Under level ground, many rooms differ only by rounding.
 fn Room.exceeds(self, other: Room) -> Bool { @size > other.size + 1e-6 }
 
-fn Room.trial(self) -> Trial {
-  Trial { left: @pair.left, right: @pair.right, bend: @bend.clamp(flattest, deepest) }
-}
+fn Room.trial(self) -> Trial { Trial { pair: @pair, bend: @bend.clamp(flattest, deepest) } }
 
 // A base that circles are to stay above, and the most that they may bend.
-pub data Floor { section: read Section, base: read Outline, max_bend: Bend = deepest }
+pub data Floor {
+  section: read Section,
+  reaches: Reaches,
+  base: read Outline,
+  max_bend: Bend = deepest,
+}
 
 pub fn Floor.room(self, pair: Pair) -> Room {
   (ground, settings) = (@section.ground, @section.settings)
   nothing = Room { pair, bend: 0.0, size: no_room }
-  (from, to) = ends(@section, pair.left, pair.right) else return nothing
+  (from, to) = ends(@section, pair) else return nothing
   bend = min(bend_allowed(from, to, @base, 0.0), @max_bend)
   if bend <= 0.0 { return nothing }
 
@@ -139,7 +119,7 @@ fn Floor.widest_near(self, start: Room) -> Room {
   for round in 0..200 {
     if best.fit() != :cramped or step < 1e-4 { break }
     if 1.0 - best.size > 50.0 * step { break }  // Such small steps won't make up what's missing.
-    near = best.pair.ring(@section, step, turn: 0.3 * F64(round)).map(pair => @room(pair))
+    near = best.pair.ring(@reaches, step, turn: 0.3 * F64(round)).map(pair => @room(pair))
     if near.max_by(room => room.size) is some(wider) and wider.exceeds(best) {
       best = wider
       step = min(step * 1.5, widest_step)
@@ -157,7 +137,7 @@ fn Floor.least_cut(self, room: Room) -> Trial? {
   if room.fit() != :cramped { return room.trial() }
   if room.size < 0.5 { return none }
 
-  (from, to) = try ends(@section, room.pair.left, room.pair.right)
+  (from, to) = try ends(@section, room.pair)
   (surface, settings) = (@section.ground.outline, @section.settings)
   var bend = bend_allowed(from, to, surface, settings.min_depth)
   if settings.min_area is some(least) {

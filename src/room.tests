@@ -9,7 +9,9 @@ const thin_soil = """
 
   """
 
-fn rock_of(section: Section) -> Floor { Floor { section, base: section.firm_base() } }
+fn rock_of(section: Section) -> Floor {
+  Floor { section, reaches: Reaches(section), base: section.firm_base() }
+}
 
 fn arc_of(section: Section, trial: Trial) -> Arc {
   :solved(slip) = analyse(section, trial) else panic("the circle is solved")
@@ -32,7 +34,7 @@ test "a room's circle is valid just if its size is 1 or more" (
 
 test "the circles at a brink touch the base and are only just large enough" {
   section = section_of("{thin_soil}min-area 10")
-  found = rock_of(section).brinks_on(Pair { left: 44.0, right: 56.0 }.ring(section, 0.125))
+  found = rock_of(section).brinks_on(Pair { left: 44.0, right: 56.0 }.ring(Reaches(section), 0.125))
   expect found.size == 2
   for trial in found {
     arc = arc_of(section, trial)

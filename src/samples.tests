@@ -1,8 +1,11 @@
 // Short ways for tests to build their inputs.
+import ./arc { Bend }
 import ./outline { Outline, Vertex, millimetres }
+import ./pair { Pair }
 import ./parser
 import ./section { Section }
 import ./strata { Layer, Soil }
+import ./trial { Trial }
 
 // Takes points in metres.
 pub fn line(points: [(F64, F64)]) -> Outline {
@@ -27,6 +30,11 @@ pub fn section_of(text: Str) -> Section {
 pub fn in_case(text: Str, lines: Str) -> Section {
   design = parser.parse("{text}\ncase only required 1\n{lines}") catch e { panic("{e.message}") }
   design.cases[0].applied_to(design.section)
+}
+
+// Its ends are distances along the ground.
+pub fn circle(left: F64, right: F64, bend: Bend) -> Trial {
+  Trial { pair: Pair { left, right }, bend }
 }
 
 // A cut through three soils, with a water table and a load.

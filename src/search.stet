@@ -2,9 +2,10 @@
 // base, and then closely around the worst ones.
 import ./arc { Arc, Bend, bend_holding, bend_reaching, deepest, flattest, slack }
 import ./bishop { Factor }
-import ./room { Floor, Pair }
+import ./pair { Pair, Reaches }
+import ./room { Floor }
 import ./section { Section }
-import ./stations { Reach }
+import ./stations
 import ./tally { Tally, analysed }
 import ./trial { Trial, analyse, ends }
 
@@ -28,17 +29,17 @@ data Candidate { trial: Trial, factor: Factor }
 
 // The factor jumps or turns sharply at the bends where an arc is just deep or large enough to
 // count, or just touches a base, so the weakest circle is often at one of them.
-fn critical_bends(section: Section, left: F64, right: F64) -> List<Bend> {
-  touching_bends(section, left, right) + least_bends(section, left, right)
+fn critical_bends(section: Section, pair: Pair) -> List<Bend> {
+  touching_bends(section, pair) + least_bends(section, pair)
 }
 
-fn touching_bends(section: Section, left: F64, right: F64) -> List<Bend> {
-  (from, to) = ends(section, left, right) else return []
+fn touching_bends(section: Section, pair: Pair) -> List<Bend> {
+  (from, to) = ends(section, pair) else return []
   section.strata.layers.filter_map(layer => bend_reaching(from, to, layer.base, 0.0))
 }
 
-fn least_bends(section: Section, left: F64, right: F64) -> List<Bend> {
-  (from, to) = ends(section, left, right) else return []
+fn least_bends(section: Section, pair: Pair) -> List<Bend> {
+  (from, to) = ends(section, pair) else return []
   var bends = List<Bend>()
   if bend_reaching(from, to, section.ground.outline, section.settings.min_depth) is some(bend) {
     bends.push(bend)
@@ -66,29 +67,29 @@ fn weakest_of(edit tally: Tally, section: Section, trials: [Trial]) -> Candidate
 }
 
 // The circles that the grid tries between two stations. `scan_layer` has those that touch a base.
-fn first_trials(section: Section, left: F64, right: F64) -> List<Trial> {
-  if left >= right { return [] }
-  var bends = least_bends(section, left, right)
+fn first_trials(section: Section, pair: Pair) -> List<Trial> {
+  if pair.left >= pair.right { return [] }
+  var bends = least_bends(section, pair)
   for i in 1..=bend_steps { bends.push(F64(i) / F64(bend_steps)) }
-  bends.map(bend => Trial { left, right, bend })
+  bends.map(bend => Trial { pair, bend })
 }
 
 // Has a row for each left station and a column for each right one, with their weakest circle.
 type Grid = List<List<Candidate?>>
 
-fn scan(edit tally: Tally, section: Section) -> Grid {
+fn scan(edit tally: Tally, section: Section, reaches: Reaches) -> Grid {
   claim identical(tally.history, old tally.history + analysed())
   claim if (old tally).keeps_to_min_area(section) { tally.keeps_to_min_area(section) }
 
-  lefts = stations.within(section, Reach(section.ground, section.settings.left_end))
-  rights = stations.within(section, Reach(section.ground, section.settings.right_end))
+  lefts = stations.within(section, reaches.left)
+  rights = stations.within(section, reaches.right)
   var grid: Grid = []
   for left in lefts {
     invariant identical(tally.history, old tally.history + analysed())
 
     var row = List<Candidate?>()
     for right in rights {
-      row.push(weakest_of(edit tally, section, first_trials(section, left, right)))
+      row.push(weakest_of(edit tally, section, first_trials(section, Pair { left, right })))
     }
 
     grid.push(row)
@@ -98,16 +99,13 @@ fn scan(edit tally: Tally, section: Section) -> Grid {
 }
 
 // The circles that end at a place or straddle it, and go at most `size` metres from it.
-fn trials_around(section: Section, place: F64, size: F64) -> List<Trial> {
-  left_reach = Reach(section.ground, section.settings.left_end)
-  right_reach = Reach(section.ground, section.settings.right_end)
+fn trials_around(section: Section, reaches: Reaches, place: F64, size: F64) -> List<Trial> {
   var trials = List<Trial>()
   for (back, ahead) in [(size, 0.0), (0.0, size), (size, size)] {
-    left = (place - back).clamp(left_reach.low, left_reach.high)
-    right = (place + ahead).clamp(right_reach.low, right_reach.high)
-    if place - size <= left and right <= place + size {
-      trials.append(touching_bends(section, left, right).map(bend => Trial { left, right, bend }))
-      trials.append(first_trials(section, left, right))
+    pair = reaches.clamp(Pair { left: place - back, right: place + ahead })
+    if place - size <= pair.left and pair.right <= place + size {
+      trials.append(touching_bends(section, pair).map(bend => Trial { pair, bend }))
+      trials.append(first_trials(section, pair))
     }
   }
 
@@ -129,7 +127,7 @@ fn detail_sizes(section: Section) -> List<F64> {
 
 // A small trench or pocket can lie between two of the grid's stations. This returns one row, with
 // the weakest circle around each detail.
-fn scan_details(edit tally: Tally, section: Section) -> Grid {
+fn scan_details(edit tally: Tally, section: Section, reaches: Reaches) -> Grid {
   claim identical(tally.history, old tally.history + analysed())
   claim if (old tally).keeps_to_min_area(section) { tally.keeps_to_min_area(section) }
 
@@ -139,7 +137,7 @@ fn scan_details(edit tally: Tally, section: Section) -> Grid {
     // The weakest circle in a pocket often just fills it, from one detail to the next.
     var sizes = detail_sizes(section)
     if places.get(index + 1) is some(next) { sizes.push(next - place) }
-    trials = sizes.flat_map(size => trials_around(section, place, size))
+    trials = sizes.flat_map(size => trials_around(section, reaches, place, size))
     row.push(weakest_of(edit tally, section, trials))
   }
 
@@ -148,13 +146,13 @@ fn scan_details(edit tally: Tally, section: Section) -> Grid {
 
 // The grid keeps one circle for each pair of ends, so a deep one can hide a slip in a weak layer.
 // This tries only the circles that go down to one layer's base.
-fn scan_layer(edit tally: Tally, section: Section, layer: Size) -> Grid {
+fn scan_layer(edit tally: Tally, section: Section, reaches: Reaches, layer: Size) -> Grid {
   claim identical(tally.history, old tally.history + analysed())
   claim if (old tally).keeps_to_min_area(section) { tally.keeps_to_min_area(section) }
 
-  floor = Floor { section, base: section.strata.layers[layer].base }
-  lefts = stations.for_layer(section, layer, Reach(section.ground, section.settings.left_end))
-  rights = stations.for_layer(section, layer, Reach(section.ground, section.settings.right_end))
+  floor = Floor { section, reaches, base: section.strata.layers[layer].base }
+  lefts = stations.for_layer(section, layer, reaches.left)
+  rights = stations.for_layer(section, layer, reaches.right)
   rooms = lefts.map(left => rights.map(right => floor.room(Pair { left, right })))
   var grid: Grid = []
   for row in 0..lefts.size {
@@ -218,37 +216,30 @@ fn worst_candidates(grid: Grid) -> List<Candidate> {
 }
 
 // The highest base that a circle stays above.
-fn floor_under(section: Section, trial: Trial) -> Floor? {
-  (from, to) = try ends(section, trial.left, trial.right)
+fn floor_under(section: Section, reaches: Reaches, trial: Trial) -> Floor? {
+  (from, to) = try ends(section, trial.pair)
   arc = Arc(from, to, trial.bend)
   layer = try section.strata.layers.first_where(layer => arc.depth_below(layer.base) <= slack)
-  Floor { section, base: layer.base }
+  Floor { section, reaches, base: layer.base }
 }
 
 // The circles that are one step from this one, in any of its three numbers.
-fn neighbours(section: Section, trial: Trial, step: F64) -> List<Trial> {
-  own = Pair { left: trial.left, right: trial.right }
-  ring = own.ring(section, step)
+fn neighbours(section: Section, reaches: Reaches, trial: Trial, step: F64) -> List<Trial> {
+  ring = trial.pair.ring(reaches, step)
   var found = List<Trial>()
-  for pair in ring + [own] {
-    Pair { left, right } = pair
+  for pair in ring + [trial.pair] {
     for move in [-1.0, 0.0, 1.0] {
-      found.push_unique(Trial {
-        left,
-        right,
-        bend: (trial.bend + move * step).clamp(flattest, deepest),
-      })
+      found.push_unique(Trial { pair, bend: (trial.bend + move * step).clamp(flattest, deepest) })
     }
 
     // This lets a circle slide along a base that it touches, or a limit on its size.
-    if critical_bends(section, left, right).min_by(bend => (bend - trial.bend).abs())
-        is some(bend) {
-      found.push_unique(Trial { left, right, bend })
+    if critical_bends(section, pair).min_by(bend => (bend - trial.bend).abs()) is some(bend) {
+      found.push_unique(Trial { pair, bend })
     }
   }
 
   // To slide along both at once, its ends have to move by different amounts.
-  if floor_under(section, trial) is some(floor) {
+  if floor_under(section, reaches, trial) is some(floor) {
     for near in floor.brinks_on(ring) { found.push_unique(near) }
 
     // The flattest arc may be what holds it, in place of the base.
@@ -262,10 +253,10 @@ fn neighbours(section: Section, trial: Trial, step: F64) -> List<Trial> {
 
 fn Candidate.supersedes(self, other: Candidate, step: F64) -> Bool {
   margin = if step < same_step { same_valley } else { same_step }
-  stride = margin * (@trial.right - @trial.left)
+  stride = margin * @trial.pair.length()
   @factor <= other.factor
-    and @trial.left.is_near(other.trial.left, stride)
-    and @trial.right.is_near(other.trial.right, stride)
+    and @trial.pair.left.is_near(other.trial.pair.left, stride)
+    and @trial.pair.right.is_near(other.trial.pair.right, stride)
     and @trial.bend.is_near(other.trial.bend, margin)
 }
 
@@ -274,6 +265,7 @@ fn Candidate.supersedes(self, other: Candidate, step: F64) -> Bool {
 fn refine(
   edit tally: Tally,
   section: Section,
+  reaches: Reaches,
   start: Candidate,
   refined: [Candidate] = [],
 ) -> Candidate {
@@ -285,13 +277,13 @@ fn refine(
     invariant identical(tally.history, old tally.history + analysed())
 
     if refined.any(known => known.supersedes(current, step)) { break }
-    near = weakest_of(edit tally, section, neighbours(section, current.trial, step))
+    near = weakest_of(edit tally, section, neighbours(section, reaches, current.trial, step))
     if near is some(weaker) and weaker.factor < current.factor * (1.0 - least_gain) {
       current = weaker
       step = min(step * 1.5, first_step)
     } else {
       step /= 2.0
-      stride = step * (current.trial.right - current.trial.left)
+      stride = step * current.trial.pair.length()
       if step < last_step and stride < last_stride { break }
     }
   }
@@ -323,15 +315,16 @@ pub fn search(section: Section) -> Tally {
   // That circle has at least the section's min-area.
   claim result.keeps_to_min_area(section)
 
+  reaches = Reaches(section)
   var tally = Tally.new()
-  grid = scan(edit tally, section)
-  details = scan_details(edit tally, section)
+  grid = scan(edit tally, section, reaches)
+  details = scan_details(edit tally, section, reaches)
   var in_layers = List<Candidate>()
   for layer in 0..section.strata.layers.size {
     invariant identical(tally.history, analysed())
     invariant tally.keeps_to_min_area(section)
 
-    in_layers.append(split_by_hollow(scan_layer(edit tally, section, layer)).0)
+    in_layers.append(split_by_hollow(scan_layer(edit tally, section, reaches, layer)).0)
   }
 
   var refined = List<Candidate>()
@@ -341,7 +334,7 @@ pub fn search(section: Section) -> Tally {
     invariant identical(tally.history, analysed())
     invariant tally.keeps_to_min_area(section)
 
-    refined.push(refine(edit tally, section, candidate, refined))
+    refined.push(refine(edit tally, section, reaches, candidate, refined))
   }
 
   tally

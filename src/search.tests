@@ -1,18 +1,19 @@
 import ./cuts
 import ./edges
 import ./model
-import ./samples { layered, line, section_of }
+import ./samples { circle, layered, line, section_of }
 
 test "the scan tries each pair of stations at each bend" {
-  var tally = Tally.new()
-  _ = scan(edit tally, section_of("""
+  section = section_of("""
     ground 0,5 10,0
     layer sand weight 20 cohesion 1 friction 30
     base 0,-50 10,-50
     left-end from 0 to 0
     right-end from 6 to 9
     grid 3
-    """))
+    """)
+  var tally = Tally.new()
+  _ = scan(edit tally, section, Reaches(section))
 
   // There are four pairs, each with eight even bends and the one that's just deep enough.
   expect tally.tried == 4 * 9
@@ -174,10 +175,8 @@ test "the weakest circle's ends are within their ranges" (left: [Place; 2], righ
 
 test "the bottom of each hollow is refined first, from the weakest up, and then the weakest others" {
   factors = [5, 4, 9, 3, 2, 1, 8, 7, 10, 11, 12, 13, 14, 15, 16, 17, 18, 19]
-  cells = factors.map(factor => some(Candidate {
-    trial: Trial { left: 0.0, right: 1.0, bend: 0.5 },
-    factor: F64(factor),
-  }))
+  cells =
+    factors.map(factor => some(Candidate { trial: circle(0.0, 1.0, 0.5), factor: F64(factor) }))
 
   grid: Grid = if each(true, false) { [cells] } else { cells.map(cell => [cell]) }
   expect worst_candidates(grid).map(candidate => "{candidate.factor}").join(" ")
@@ -187,23 +186,24 @@ test "the bottom of each hollow is refined first, from the weakest up, and then 
 test "refining alone gets from a poor circle to the weakest" {
   text =
     "ground 0,10 20,10 40,0 60,0\nlayer clay weight 20 cohesion 10 friction 25\nbase 0,-9 60,-9"
-  (section, trial) = (section_of(text), Trial { left: 2.0, right: 60.0, bend: 0.4 })
+  (section, trial) = (section_of(text), circle(2.0, 60.0, 0.4))
   var tally = Tally.new()
   factor = tally.try_circle(section, trial) else panic("the circle is solved")
   expect factor > 1.5 * lowest_factor(text)
-  _ = refine(edit tally, section, Candidate { trial, factor })
+  _ = refine(edit tally, section, Reaches(section), Candidate { trial, factor })
   expect tally.weakest is some(slip) and slip.factor.is_near(lowest_factor(text), 0.0005)
 }
 
 test "refining stops where it has been before, but not for a circle that's stronger there" {
   section = section_of(layered)
-  trial = Trial { left: 10.0, right: 50.0, bend: 0.4 }
+  trial = circle(10.0, 50.0, 0.4)
   var first = Tally.new(), again = Tally.new(), unhelped = Tally.new()
   start = Candidate { trial, factor: first.try_circle(section, trial) else panic("it's solved") }
-  end = refine(edit first, section, start)
-  _ = refine(edit again, section, start, [end])
+  end = refine(edit first, section, Reaches(section), start)
+  _ = refine(edit again, section, Reaches(section), start, [end])
   expect 0 < again.tried < first.tried * 3 / 4
-  expect refine(edit unhelped, section, start, [Candidate { ..end, factor: 9.0 }]) == end
+  expect refine(edit unhelped, section, Reaches(section), start, [Candidate { ..end, factor: 9.0 }])
+    == end
 }
 
 test "a trench that fails is found in a kilometre of rolling ground" {
@@ -298,10 +298,10 @@ test "at any size, refining comes to rest within the edge that holds it" (
     base 0,{20.0 * k} {wall},{20.0 * k} {wall},{-20.0 * k} {60.0 * k},{-20.0 * k}
     slices 10
     """)
-  trial = Trial { left: 27.0 * k, right: 42.0 * k, bend: 0.4 }
+  trial = circle(27.0 * k, 42.0 * k, 0.4)
   var tally = Tally.new()
   factor = tally.try_circle(section, trial) else panic("the circle is solved")
-  _ = refine(edit tally, section, Candidate { trial, factor })
+  _ = refine(edit tally, section, Reaches(section), Candidate { trial, factor })
   expect tally.weakest is some(slip) and edges.reached(section, slip).has(:firm_base)
 }
 
@@ -340,10 +340,10 @@ test "refining slides along min-area to the weakest circle that's large enough" 
   set_time_limit(120s)
   area = each(15.0, 25.0, 40.0)
   section = section_of("{steep_cut}min-area {area}")
-  trial = Trial { left: 8.0, right: section.ground.distances_at(25.0).0, bend: 0.2 }
+  trial = circle(8.0, section.ground.distances_at(25.0).0, 0.2)
   var tally = Tally.new()
   factor = tally.try_circle(section, trial) else panic("the circle is solved")
-  _ = refine(edit tally, section, Candidate { trial, factor })
+  _ = refine(edit tally, section, Reaches(section), Candidate { trial, factor })
   expected = lowest_through_the_toe(section, area)
   expect tally.weakest is some(slip) and slip.factor.is_near(expected, 0.002)
 }
@@ -383,10 +383,11 @@ const seam_under_sand = """
 
 test "refining slides along a base and min-area at once" {
   section = section_of(seam_under_sand)
-  trial = Trial { left: 15.0, right: 32.0, bend: 0.1 }
+  trial = circle(15.0, 32.0, 0.1)
   var tally = Tally.new()
   factor = tally.try_circle(section, trial) else panic("the circle is solved")
-  expect refine(edit tally, section, Candidate { trial, factor }).factor.is_near(2.618, 0.002)
+  expect refine(edit tally, section, Reaches(section), Candidate { trial, factor }).factor
+    .is_near(2.618, 0.002)
 }
 
 // The separate model of a review confirmed this factor and the next.

@@ -5,15 +5,8 @@
 // stations are set around each of those.
 import ./ground { Ground }
 import ./outline { Outline, metres }
-import ./section { Section, Span }
-
-// The part of the ground where one end of a circle may be.
-pub data Reach { low: F64, high: F64 }
-
-pub fn Reach.new(ground: Ground, span: Span?) -> Reach {
-  limits = span else return Reach { low: 0.0, high: ground.length() }
-  Reach { low: ground.distances_at(limits.low).0, high: ground.distances_at(limits.high).1 }
-}
+import ./pair { Reach }
+import ./section { Section }
 
 // A vertex that's within this many metres of a straight line isn't a corner.
 const straight = 0.01
@@ -110,7 +103,7 @@ pub fn within(section: Section, reach: Reach) -> List<F64> {
     places.extend([marks[i - 1] - gap, marks[i - 1] + gap / 2.0, marks[i] + gap])
   }
 
-  tidied(places.filter(place => reach.low <= place <= reach.high))
+  tidied(places.filter(place => reach.has(place)))
 }
 
 // Lengths that double, from the smallest slip that counts up to those that the even steps would
@@ -144,7 +137,7 @@ pub fn for_layer(section: Section, layer: Size, reach: Reach) -> List<F64> {
     for size in small_sizes(section) { places.extend([mark - size, mark + size]) }
   }
 
-  tidied(places.filter(place => reach.low <= place <= reach.high))
+  tidied(places.filter(place => reach.has(place)))
 }
 
 // The place of each vertex of the ground, and the place over each vertex of a boundary, in order.

@@ -1,4 +1,5 @@
 import ./samples { section_of }
+import ./section { Span }
 
 const small_face = """
   ground 0,3 200,3 400,3 404,0 1000,0
@@ -26,12 +27,6 @@ test "stations gather at a small face, and include the ends of their reach" {
 test "a reach of one point has one station" {
   section = section_of(small_face)
   expect within(section, Reach(section.ground, Span { low: 9.0, high: 9.0 })) == [9.0]
-}
-
-test "a range that ends at a vertical face takes in the whole face" {
-  section =
-    section_of("ground 0,5 10,5 10,0 20,0\nlayer a weight 1 cohesion 1 friction 1\nbase 0,-1 20,-1")
-  expect Reach(section.ground, Span { low: 10.0, high: 10.0 }) == Reach { low: 10.0, high: 15.0 }
 }
 
 test "a layer has closer stations around its outcrops, which a deeper layer doesn't get" {

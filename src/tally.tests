@@ -1,13 +1,9 @@
-import ./samples { layered, section_of }
+import ./samples { circle, layered, section_of }
 
 test "the weakest circle is kept wherever it comes, and every circle is counted" {
   section = section_of(layered)
-  weak = Trial { left: 14.0, right: 43.0, bend: 0.6 }
-  var trials: List<Trial> = [
-    Trial { left: 0.0, right: 60.0, bend: 0.4 },
-    Trial { left: 9.0, right: 9.0, bend: 0.5 },
-    Trial { left: 5.0, right: 50.0, bend: 0.4 },
-  ]
+  weak = circle(14.0, 43.0, 0.6)
+  var trials: List<Trial> = [circle(0.0, 60.0, 0.4), circle(9.0, 9.0, 0.5), circle(5.0, 50.0, 0.4)]
   trials.insert(each(0..=3), weak)
 
   var tally = Tally.new()

@@ -2,12 +2,12 @@
 import ./arc { Arc, Bend, slack }
 import ./bishop { Factor, Slice }
 import ./outline { Point }
+import ./pair { Pair }
 import ./section { Section }
 import ./slicing
 
-// A circle, by the distances along the ground of its two ends, and how deeply it hangs between
-// them.
-pub data Trial { left: F64, right: F64, bend: Bend }
+// A circle, by its two ends and how deeply it hangs between them.
+pub data Trial { pair: Pair, bend: Bend }
 
 // Why a circle isn't a way for the ground to slide.
 pub table Invalid | description: Str {
@@ -35,15 +35,15 @@ pub const largest_radius = 1e9
 const balance_tolerance = 1e-3
 
 // Returns the points at a circle's two ends, or none if there's no room for an arc between them.
-pub fn ends(section: Section, left: F64, right: F64) -> (Point, Point)? {
-  (from, to) = (section.ground.point_at(left), section.ground.point_at(right))
+pub fn ends(section: Section, pair: Pair) -> (Point, Point)? {
+  (from, to) = (section.ground.point_at(pair.left), section.ground.point_at(pair.right))
   if to.x - from.x < narrowest { none } else { (from, to) }
 }
 
 // The ground is straight between its vertices, so only a vertex can dip below the arc.
 fn leaves_ground(section: Section, trial: Trial, arc: Arc) -> Bool {
   ground = section.ground
-  (first, beyond) = ground.vertices_between(trial.left, trial.right)
+  (first, beyond) = ground.vertices_between(trial.pair.left, trial.pair.right)
   for i in first..beyond {
     if arc.passes_above(ground.outline.point(i)) { return true }
   }
@@ -62,7 +62,7 @@ pub spec fn has_enough_soil(section: Section, arc: Arc) -> Bool {
 
 // Whether a circle is too narrow, flat, thin or small for the search, or cuts the firm base.
 pub spec fn breaks_a_limit(section: Section, trial: Trial) -> Bool {
-  (from, to) = (section.ground.point_at(trial.left), section.ground.point_at(trial.right))
+  (from, to) = (section.ground.point_at(trial.pair.left), section.ground.point_at(trial.pair.right))
   if to.x - from.x < 0.01 or not (from.x < to.x) { return true }
   arc = Arc(from, to, trial.bend)
   arc.radius > 1e9
@@ -82,19 +82,19 @@ pub fn analyse(section: Section, trial: Trial) -> Outcome {
   // A circle is only called too small if it is, and one that is can't be solved or called undriven.
   claim if result is :solved(slip) { has_enough_soil(section, slip.arc) }
   claim if result is :invalid(:too_small | :balanced) {
-    ends(section, trial.left, trial.right) is some((from, to))
+    ends(section, trial.pair) is some((from, to))
       and has_enough_soil(section, Arc(from, to, trial.bend)) == (result is :invalid(:balanced))
   }
 
   // A solved circle is the one that was asked for, and its factor is the solver's for its slices.
   claim if result is :solved(slip) {
     identical(slip.trial, trial)
-      and ends(section, trial.left, trial.right) is some((from, to))
+      and ends(section, trial.pair) is some((from, to))
       and identical(slip.arc, Arc(from, to, trial.bend))
       and bishop.solve(slip.slices, section.settings.iterations) == slip.factor
   }
 
-  (left, right) = ends(section, trial.left, trial.right) else return :invalid(:too_thin)
+  (left, right) = ends(section, trial.pair) else return :invalid(:too_thin)
   arc = Arc(left, right, trial.bend)
   if arc.radius > largest_radius { return :invalid(:too_thin) }
   if leaves_ground(section, trial, arc) { return :invalid(:leaves_ground) }

@@ -1,6 +1,6 @@
 import math { pi }
 import ./model
-import ./samples { in_case, layered, section_of }
+import ./samples { circle, in_case, layered, section_of }
 
 const bank = """
   ground 0,10 20,10 20,0 40,0 50,10 70,10
@@ -10,7 +10,7 @@ const bank = """
   """
 
 fn outcome(left: F64, right: F64, bend: Bend, settings: Str = "") -> Outcome {
-  analyse(section_of(bank + settings), Trial { left, right, bend })
+  analyse(section_of(bank + settings), circle(left, right, bend))
 }
 
 test "each kind of invalid circle is told apart" {
@@ -35,10 +35,8 @@ test "a circle is too small only if it's nothing else, other than undriven" {
 }
 
 test "a circle of exactly min-area is large enough, and loads and water add nothing to it" {
-  (trial, lines) = (
-    Trial { left: 10.0, right: 30.0, bend: 0.3 },
-    each("", "load 500 from 0 to 70", "ponded\nwater 0,50 70,50"),
-  )
+  (trial, lines) =
+    (circle(10.0, 30.0, 0.3), each("", "load 500 from 0 to 70", "ponded\nwater 0,50 70,50"))
   dry = section_of(bank)
   area = slip_of(dry, trial).arc.area_below(dry.ground.outline)
   expect analyse(in_case("{bank}min-area {area}", lines), trial) is :solved(_)
@@ -74,8 +72,8 @@ test "a circle that's 9 mm deep is underground, but too thin" {
 
 fn expect_layered_cut_agrees(left: LeftEnd, right: RightEnd, percent: Percent) {
   section = section_of(layered + "slices 100\nmin-depth 0.01")
-  trial = Trial { left: F64(left), right: F64(right), bend: F64(percent) / 100.0 }
-  (from, to) = ends(section, trial.left, trial.right) else panic("they're apart")
+  trial = circle(F64(left), F64(right), F64(percent) / 100.0)
+  (from, to) = ends(section, trial.pair) else panic("they're apart")
   arc = Arc(from, to, trial.bend)
   expected = model.factor(section, arc.centre.x, arc.centre.y, arc.radius, from.x, to.x, 4000)
   match analyse(section, trial) {
@@ -128,7 +126,7 @@ fn Site.text(self, slices: Int = 200) -> Text {
 }
 
 fn expect_model_agrees(section: Section, trial: Trial) {
-  (from, to) = ends(section, trial.left, trial.right) else panic("they're apart")
+  (from, to) = ends(section, trial.pair) else panic("they're apart")
   arc = Arc(from, to, trial.bend)
 
   // The strips have to be much thinner than the slices, or they miss a sliver of soil at the toe.
@@ -153,7 +151,7 @@ test "on any two faces, with steps, water and loads, a circle's outcome matches 
 ) {
   set_time_limit(120s)
   start = 0.3 + 2.0 * F64(left)
-  trial = Trial { left: start, right: start + 12.0 + 2.5 * F64(length), bend: F64(tenths) / 10.0 }
+  trial = circle(start, start + 12.0 + 2.5 * F64(length), F64(tenths) / 10.0)
   expect_model_agrees(section_of(site.text()), trial)
 }
 
@@ -165,7 +163,8 @@ test "on any two faces, a circle's area matches the model's" (
 ) {
   section = section_of(site.text())
   start = 0.3 + 2.0 * F64(left)
-  (from, to) = ends(section, start, start + 12.0 + 2.5 * F64(length)) else panic("they're apart")
+  (from, to) = ends(section, Pair { left: start, right: start + 12.0 + 2.5 * F64(length) })
+    else panic("they're apart")
   arc = Arc(from, to, F64(percent) / 100.0)
   expected = model.area(section, arc.centre.x, arc.centre.y, arc.radius, from.x, to.x)
   expect arc.area_below(section.ground.outline).is_near(expected, 1e-4)
@@ -177,7 +176,7 @@ test "a circle that passes a tenth of a millimetre over the toe leaves the groun
     layer clay weight 20 cohesion 21 friction 0
     base 0,-20 50,-20
     """)
-  trial = Trial { left: 10.3, right: 39.8, bend: 0.4 }
+  trial = circle(10.3, 39.8, 0.4)
   expect analyse(section, trial) is :invalid(:leaves_ground)
   expect_model_agrees(section, trial)
 }
@@ -188,7 +187,7 @@ test "a sliver off an enormous cliff is too thin" {
     layer clay weight 20 cohesion 5 friction 0
     base -1,-1e6 1,-1e6
     """)
-  expect analyse(section, Trial { left: 0.99, right: 170_000.0, bend: 0.01 }) is :invalid(:too_thin)
+  expect analyse(section, circle(0.99, 170_000.0, 0.01)) is :invalid(:too_thin)
 }
 
 // A block of foam fill behind the crest, from x = `left` to `right` at its floor. Its sides lean
@@ -204,7 +203,7 @@ fn foam_fill(left: F64, right: F64, floor: F64, lean: F64) -> Section {
 }
 
 test "a block of light fill with vertical sides is weighed as it's drawn" {
-  expect_model_agrees(foam_fill(12.0, 19.0, 1.0, 0.0), Trial { left: 1.0, right: 39.0, bend: 0.7 })
+  expect_model_agrees(foam_fill(12.0, 19.0, 1.0, 0.0), circle(1.0, 39.0, 0.7))
 }
 
 type Decimetres = Int where 0 <= it <= 40
@@ -222,7 +221,7 @@ test "wherever a boundary rises through the mass, and however steeply, the facto
     F64(floor) / 5.0 - 3.0,
     F64(lean * lean) / 200.0,
   )
-  expect_model_agrees(section, Trial { left: 1.0, right: 39.0, bend: 0.7 })
+  expect_model_agrees(section, circle(1.0, 39.0, 0.7))
 }
 
 // An earthquake or a step in standing water can drive a steep toe to an m-alpha near 0. The factor
@@ -238,7 +237,7 @@ test "in an earthquake, a circle's outcome matches the model's" (
 ) {
   set_time_limit(120s)
   start = 0.3 + 2.0 * F64(left)
-  trial = Trial { left: start, right: start + 12.0 + 2.5 * F64(length), bend: F64(tenths) / 10.0 }
+  trial = circle(start, start + 12.0 + 2.5 * F64(length), F64(tenths) / 10.0)
   expect_model_agrees(in_case(site.text(fine), "quake {F64(quake) / 100.0}"), trial)
 }
 
@@ -253,7 +252,7 @@ test "a shaken half circle of clay has the factor 3 pi c / 2 K w r, whatever loa
     "ground 0,0 40,0\nlayer clay weight 20 cohesion 30 friction 0\nbase 0,-9 40,-9\nslices 300",
     "quake 0.25\n{each("", "load 500 from 0 to 40")}",
   )
-  expect slip_of(section, Trial { left: 15.0, right: 25.0, bend: 1.0 }).factor
+  expect slip_of(section, circle(15.0, 25.0, 1.0)).factor
     .is_near(3.0 * pi * 30.0 / (2.0 * 0.25 * 20.0 * 5.0), 0.001)
 }
 
@@ -265,7 +264,7 @@ test "a mass that stands above its circle's centre is pushed against the slide, 
     slices 200
     """
   (section, still) = (in_case(hill, "quake 0.2"), section_of(hill))
-  trial = Trial { left: 9.0, right: section.ground.distances_at(21.0).0, bend: 0.7 }
+  trial = circle(9.0, section.ground.distances_at(21.0).0, 0.7)
   slip = slip_of(section, trial)
   expect slip.slices.all(slice => slice.quake.force < 0.0)
   expect slip.factor < slip_of(still, trial).factor
@@ -286,13 +285,13 @@ test "a balanced mass is shaken whichever way is weaker" {
       """,
     "quake 0.3",
   )
-  trial = Trial { left: 10.0, right: 30.0, bend: 0.6 }
+  trial = circle(10.0, 30.0, 0.6)
   expect slip_of(section, trial).direction == direction
   expect_model_agrees(section, trial)
 }
 
 test "an earthquake of 0 changes nothing" {
-  trial = Trial { left: each(2.0, 10.0), right: each(12.0, 30.0), bend: 0.5 }
+  trial = circle(each(2.0, 10.0), each(12.0, 30.0), 0.5)
   expect analyse(in_case(bank, "quake 0"), trial) == analyse(section_of(bank), trial)
 }
 
@@ -306,7 +305,7 @@ test "under standing water, at any level and in an earthquake, a circle's outcom
 ) {
   set_time_limit(120s)
   start = 0.3 + 2.0 * F64(left)
-  trial = Trial { left: start, right: start + 12.0 + 2.5 * F64(length), bend: F64(tenths) / 10.0 }
+  trial = circle(start, start + 12.0 + 2.5 * F64(length), F64(tenths) / 10.0)
 
   // The water table steps just where the first face begins.
   (a, b, c) = (levels[0] - 12, levels[1] - 12, levels[2] - 12)
@@ -316,7 +315,7 @@ test "under standing water, at any level and in an earthquake, a circle's outcom
 
 test "a wall of standing water on level ground weighs on the slices under it" {
   section = in_case(bank, "ponded\nwater 0,23 13,23 13,-1 70,-1")
-  expect_model_agrees(section, Trial { left: 10.0, right: 30.0, bend: 0.3 })
+  expect_model_agrees(section, circle(10.0, 30.0, 0.3))
 }
 
 test "a steep, weak circle under a wall of water matches the model" {
@@ -332,7 +331,7 @@ test "a steep, weak circle under a wall of water matches the model" {
   }
 
   section = in_case(site.text(), "ponded\nwater 0,17 10,17 10,-12 50,-12\nquake 0.2")
-  expect_model_agrees(section, Trial { left: 2.3, right: 14.3, bend: 0.1 })
+  expect_model_agrees(section, circle(2.3, 14.3, 0.1))
 }
 
 test "a wall of water that drives a mass up its steep toe gives the root with a positive m-alpha" {
@@ -347,5 +346,5 @@ test "a wall of water that drives a mass up its steep toe gives the root with a 
       """,
     "ponded\nwater 0,-12 10,-12 10,17 50,-4",
   )
-  expect_model_agrees(section, Trial { left: 4.3, right: 16.3, bend: 0.7 })
+  expect_model_agrees(section, circle(4.3, 16.3, 0.7))
 }
