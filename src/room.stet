@@ -3,7 +3,8 @@
 // A slip in a weak layer has to be deep and large enough to count, and yet stay out of what's
 // below. Few pairs of ends may leave room for that, and the weakest is often one that only just
 // does. This module finds those by geometry alone, and solves no circle.
-import ./arc { Arc, Bend, bend_allowed, bend_holding, deepest, flattest }
+import ./arc { Arc, Bend, bend_allowed, deepest, flattest }
+import ./bends
 import ./outline { Outline }
 import ./pair { Pair, Reaches }
 import ./section { Section }
@@ -137,14 +138,7 @@ fn Floor.least_cut(self, room: Room) -> Trial? {
   if room.fit() != :cramped { return room.trial() }
   if room.size < 0.5 { return none }
 
-  (from, to) = try ends(@section, room.pair)
-  (surface, settings) = (@section.ground.outline, @section.settings)
-  var bend = bend_allowed(from, to, surface, settings.min_depth)
-  if settings.min_area is some(least) {
-    if bend_holding(from, to, surface, least) is some(holding) { bend = max(bend, holding) }
-  }
-
-  Room { ..room, bend }.trial()
+  Trial { pair: room.pair, bend: (try bends.least(@section, room.pair)).for_both() }
 }
 
 // The circles to try at one cell of a grid of rooms. If it's cramped, they're the nearest that

@@ -1,7 +1,8 @@
 // Looks for the weakest circle: first over a grid, at each detail of the section and above each
 // base, and then closely around the worst ones.
-import ./arc { Arc, Bend, bend_holding, bend_reaching, deepest, flattest, slack }
-import ./bishop { Factor }
+import ./arc { Arc, deepest, flattest, slack }
+import ./bends
+import ./candidates { Candidate, Grid, Row, Shortlist, weakest_of }
 import ./pair { Pair, Reaches }
 import ./room { Floor }
 import ./section { Section }
@@ -10,8 +11,6 @@ import ./tally { Tally, analysed }
 import ./trial { Trial, analyse, ends }
 
 const bend_steps = 8
-const candidates_to_refine = 16
-const layer_candidates_to_refine = 8
 
 // Refining moves each end by a share of the distance between the ends, and the bend by that share.
 const first_step = 0.125
@@ -25,57 +24,13 @@ const least_gain = 1e-9  // as a share of the factor, which is solved no more cl
 const same_step = 0.002
 const same_valley = 0.02
 
-data Candidate { trial: Trial, factor: Factor }
-
-// The factor jumps or turns sharply at the bends where an arc is just deep or large enough to
-// count, or just touches a base, so the weakest circle is often at one of them.
-fn critical_bends(section: Section, pair: Pair) -> List<Bend> {
-  touching_bends(section, pair) + least_bends(section, pair)
-}
-
-fn touching_bends(section: Section, pair: Pair) -> List<Bend> {
-  (from, to) = ends(section, pair) else return []
-  section.strata.layers.filter_map(layer => bend_reaching(from, to, layer.base, 0.0))
-}
-
-fn least_bends(section: Section, pair: Pair) -> List<Bend> {
-  (from, to) = ends(section, pair) else return []
-  var bends = List<Bend>()
-  if bend_reaching(from, to, section.ground.outline, section.settings.min_depth) is some(bend) {
-    bends.push(bend)
-  }
-
-  if section.settings.min_area is some(least)
-      and bend_holding(from, to, section.ground.outline, least) is some(bend) {
-    bends.push(bend)
-  }
-
-  bends
-}
-
-fn weakest_of(edit tally: Tally, section: Section, trials: [Trial]) -> Candidate? {
-  claim identical(tally.history, old tally.history + analysed())
-  claim if (old tally).keeps_to_min_area(section) { tally.keeps_to_min_area(section) }
-
-  var weakest: Candidate? = none
-  for trial in trials {
-    factor = tally.try_circle(section, trial) else continue
-    if weakest is not some(known) or factor < known.factor { weakest = Candidate { trial, factor } }
-  }
-
-  weakest
-}
-
 // The circles that the grid tries between two stations. `scan_layer` has those that touch a base.
 fn first_trials(section: Section, pair: Pair) -> List<Trial> {
   if pair.left >= pair.right { return [] }
-  var bends = least_bends(section, pair)
-  for i in 1..=bend_steps { bends.push(F64(i) / F64(bend_steps)) }
-  bends.map(bend => Trial { pair, bend })
+  var tried = bends.just_counting(section, pair)
+  for i in 1..=bend_steps { tried.push(F64(i) / F64(bend_steps)) }
+  tried.map(bend => Trial { pair, bend })
 }
-
-// Has a row for each left station and a column for each right one, with their weakest circle.
-type Grid = List<List<Candidate?>>
 
 fn scan(edit tally: Tally, section: Section, reaches: Reaches) -> Grid {
   claim identical(tally.history, old tally.history + analysed())
@@ -104,7 +59,7 @@ fn trials_around(section: Section, reaches: Reaches, place: F64, size: F64) -> L
   for (back, ahead) in [(size, 0.0), (0.0, size), (size, size)] {
     pair = reaches.clamp(Pair { left: place - back, right: place + ahead })
     if place - size <= pair.left and pair.right <= place + size {
-      trials.append(touching_bends(section, pair).map(bend => Trial { pair, bend }))
+      trials.append(bends.touching(section, pair).map(bend => Trial { pair, bend }))
       trials.append(first_trials(section, pair))
     }
   }
@@ -127,7 +82,7 @@ fn detail_sizes(section: Section) -> List<F64> {
 
 // A small trench or pocket can lie between two of the grid's stations. This returns one row, with
 // the weakest circle around each detail.
-fn scan_details(edit tally: Tally, section: Section, reaches: Reaches) -> Grid {
+fn scan_details(edit tally: Tally, section: Section, reaches: Reaches) -> Row {
   claim identical(tally.history, old tally.history + analysed())
   claim if (old tally).keeps_to_min_area(section) { tally.keeps_to_min_area(section) }
 
@@ -141,7 +96,7 @@ fn scan_details(edit tally: Tally, section: Section, reaches: Reaches) -> Grid {
     row.push(weakest_of(edit tally, section, trials))
   }
 
-  [row]
+  row
 }
 
 // The grid keeps one circle for each pair of ends, so a deep one can hide a slip in a weak layer.
@@ -169,52 +124,6 @@ fn scan_layer(edit tally: Tally, section: Section, reaches: Reaches, layer: Size
   grid
 }
 
-fn is_local_minimum(grid: Grid, row: Int, column: Int, factor: Factor) -> Bool {
-  for near_row in row - 1..=row + 1 {
-    for near_column in column - 1..=column + 1 {
-      if grid.get(near_row)?.get(near_column) is some(some(near)) and near.factor < factor {
-        return false
-      }
-    }
-  }
-
-  true
-}
-
-// Returns the candidates at the bottom of a hollow, and the others.
-fn split_by_hollow(grid: Grid) -> (List<Candidate>, List<Candidate>) {
-  var minima = List<Candidate>(), others = List<Candidate>()
-  for row, cells in grid {
-    for column, cell in cells {
-      candidate = cell else continue
-      edit group = if is_local_minimum(grid, row, column, candidate.factor) {
-        minima
-      } else {
-        others
-      }
-
-      group.push(candidate)
-    }
-  }
-
-  (minima, others)
-}
-
-fn weakest_few(candidates: [Candidate], count: Size = candidates_to_refine) -> List<Candidate> {
-  var few = candidates.sorted_by(candidate => candidate.factor)
-  few.truncate(count)
-  few
-}
-
-// The lowest factors would all be neighbours, and refine to the same circle. So the bottom of each
-// separate hollow comes first, and the others only fill the places that are left.
-fn worst_candidates(grid: Grid) -> List<Candidate> {
-  (minima, others) = split_by_hollow(grid)
-  var worst = weakest_few(minima) + weakest_few(others)
-  worst.truncate(candidates_to_refine)
-  worst
-}
-
 // The highest base that a circle stays above.
 fn floor_under(section: Section, reaches: Reaches, trial: Trial) -> Floor? {
   (from, to) = try ends(section, trial.pair)
@@ -233,7 +142,8 @@ fn neighbours(section: Section, reaches: Reaches, trial: Trial, step: F64) -> Li
     }
 
     // This lets a circle slide along a base that it touches, or a limit on its size.
-    if critical_bends(section, pair).min_by(bend => (bend - trial.bend).abs()) is some(bend) {
+    at_limits = bends.touching(section, pair) + bends.just_counting(section, pair)
+    if at_limits.min_by(bend => (bend - trial.bend).abs()) is some(bend) {
       found.push_unique(Trial { pair, bend })
     }
   }
@@ -251,13 +161,15 @@ fn neighbours(section: Section, reaches: Reaches, trial: Trial, step: F64) -> Li
   found.filter(near => near != trial)
 }
 
-fn Candidate.supersedes(self, other: Candidate, step: F64) -> Bool {
+// Whether a circle that's being refined has come to one that already was, and is no weaker there.
+fn has_reached(current: Candidate, known: Candidate, step: F64) -> Bool {
   margin = if step < same_step { same_valley } else { same_step }
-  stride = margin * @trial.pair.length()
-  @factor <= other.factor
-    and @trial.pair.left.is_near(other.trial.pair.left, stride)
-    and @trial.pair.right.is_near(other.trial.pair.right, stride)
-    and @trial.bend.is_near(other.trial.bend, margin)
+  (here, there) = (current.trial, known.trial)
+  stride = margin * there.pair.length()
+  known.factor <= current.factor
+    and there.pair.left.is_near(here.pair.left, stride)
+    and there.pair.right.is_near(here.pair.right, stride)
+    and there.bend.is_near(here.bend, margin)
 }
 
 // A pattern search. It moves to the weakest neighbour, or looks closer if none is weaker. It stops
@@ -276,7 +188,7 @@ fn refine(
   for _ in 0..max_rounds {
     invariant identical(tally.history, old tally.history + analysed())
 
-    if refined.any(known => known.supersedes(current, step)) { break }
+    if refined.any(known => has_reached(current, known, step)) { break }
     near = weakest_of(edit tally, section, neighbours(section, reaches, current.trial, step))
     if near is some(weaker) and weaker.factor < current.factor * (1.0 - least_gain) {
       current = weaker
@@ -319,18 +231,16 @@ pub fn search(section: Section) -> Tally {
   var tally = Tally.new()
   grid = scan(edit tally, section, reaches)
   details = scan_details(edit tally, section, reaches)
-  var in_layers = List<Candidate>()
+  var shortlist = Shortlist(grid, details)
   for layer in 0..section.strata.layers.size {
     invariant identical(tally.history, analysed())
     invariant tally.keeps_to_min_area(section)
 
-    in_layers.append(split_by_hollow(scan_layer(edit tally, section, reaches, layer)).0)
+    shortlist.add_layer(scan_layer(edit tally, section, reaches, layer))
   }
 
   var refined = List<Candidate>()
-  for candidate in worst_candidates(grid)
-      + worst_candidates(details)
-      + weakest_few(in_layers, layer_candidates_to_refine) {
+  for candidate in shortlist.in_order() {
     invariant identical(tally.history, analysed())
     invariant tally.keeps_to_min_area(section)
 

@@ -173,16 +173,6 @@ test "the weakest circle's ends are within their ranges" (left: [Place; 2], righ
   expect F64(rights[0]) - 1e-9 <= arc.right.x <= F64(rights[1]) + 1e-9
 }
 
-test "the bottom of each hollow is refined first, from the weakest up, and then the weakest others" {
-  factors = [5, 4, 9, 3, 2, 1, 8, 7, 10, 11, 12, 13, 14, 15, 16, 17, 18, 19]
-  cells =
-    factors.map(factor => some(Candidate { trial: circle(0.0, 1.0, 0.5), factor: F64(factor) }))
-
-  grid: Grid = if each(true, false) { [cells] } else { cells.map(cell => [cell]) }
-  expect worst_candidates(grid).map(candidate => "{candidate.factor}").join(" ")
-    == "1 4 7 2 3 5 8 9 10 11 12 13 14 15 16 17"
-}
-
 test "refining alone gets from a poor circle to the weakest" {
   text =
     "ground 0,10 20,10 40,0 60,0\nlayer clay weight 20 cohesion 10 friction 25\nbase 0,-9 60,-9"
