@@ -88,8 +88,8 @@ fn landmarks(section: Section) -> List<F64> {
   tidied(places)
 }
 
-// Returns the stations within the reach, in order.
-pub fn within(section: Section, reach: Reach) -> List<F64> {
+// Returns the main grid's stations for one end, in order.
+pub fn for_grid(section: Section, reach: Reach) -> List<F64> {
   steps = section.settings.grid
   marks = landmarks(section)
   var places: List<F64> = [reach.high] + marks
@@ -106,11 +106,15 @@ pub fn within(section: Section, reach: Reach) -> List<F64> {
   tidied(places.filter(place => reach.has(place)))
 }
 
-// Lengths that double, from the smallest slip that counts up to those that the even steps would
-// find.
-pub fn small_sizes(section: Section) -> List<F64> {
+// A slip that's longer than this is left to the main grid, since it spans two of the even steps.
+fn longest_small_slip(section: Section) -> F64 {
+  2.0 * (section.ground.length() / F64(section.settings.grid))
+}
+
+// The lengths of small slips. They double, from the smallest slip that counts.
+fn small_sizes(section: Section) -> List<F64> {
   var sizes = List<F64>(), size = section.settings.min_depth
-  while size <= 2.0 * even_step(section) {
+  while size <= longest_small_slip(section) {
     sizes.push(size)
     size *= 2.0
   }
@@ -118,13 +122,19 @@ pub fn small_sizes(section: Section) -> List<F64> {
   sizes
 }
 
-pub fn even_step(section: Section) -> F64 { section.ground.length() / F64(section.settings.grid) }
+// How far from a detail the circles around it go. With min-area the doubled sizes may all be too
+// small, so it adds some that are about as long as a slip that's just large enough.
+pub fn detail_sizes(section: Section) -> List<F64> {
+  least = section.settings.min_area else return small_sizes(section)
+  lengths = [1.0, 1.5, 2.0, 3.0, 4.0, 6.0].map(times => times * least.sqrt())
+  small_sizes(section) + lengths.filter(length => length <= longest_small_slip(section))
+}
 
 // How many of a layer's outcrops, and of the ground's corners, get closer stations.
 const closely_searched = 4
 
-// Returns the stations for slips that stay within a layer or above it. There are more of them near
-// where it comes out of the ground, and near the main corners.
+// Returns a layer's stations for one end. They're the main grid's, with more near where the layer
+// comes out of the ground, and near the main corners.
 pub fn for_layer(section: Section, layer: Size, reach: Reach) -> List<F64> {
   ground = section.ground
   turns = corners(ground, section.settings.grid)
@@ -132,7 +142,7 @@ pub fn for_layer(section: Section, layer: Size, reach: Reach) -> List<F64> {
   exposed = top_and_bottom.flat_map(each => outcrops(each.base, ground, turns))
   main = corners(ground, closely_searched)
 
-  var places = within(section, reach)
+  var places = for_grid(section, reach)
   for mark in exposed.first_items(closely_searched) + main[1..main.size - 1] {
     for size in small_sizes(section) { places.extend([mark - size, mark + size]) }
   }
@@ -143,7 +153,7 @@ pub fn for_layer(section: Section, layer: Size, reach: Reach) -> List<F64> {
 // The place of each vertex of the ground, and the place over each vertex of a boundary, in order.
 // The landmarks have to be few, since every pair of stations is tried. These leave out no feature,
 // since even a pocket of soil has a vertex somewhere between its two sides.
-pub fn details(section: Section) -> List<F64> {
+pub fn for_details(section: Section) -> List<F64> {
   ground = section.ground
   var over_boundaries = List<F64>()
   for boundary in section.boundaries() {

@@ -20,13 +20,13 @@ test "corners, outcrops and the edges of loads are landmarks, and a straight ver
 test "stations gather at a small face, and include the ends of their reach" {
   section = section_of(small_face)
   reach = Reach(section.ground, Span { low: 390.0, high: 409.0 })
-  expect within(section, reach).map(place => place.round_to(6))
+  expect for_grid(section, reach).map(place => place.round_to(6))
     == [390.0, 397.0, 400.0, 401.0, 401.5, 403.0, 404.0, 405.0, 406.0, 407.0, 410.0]
 }
 
 test "a reach of one point has one station" {
   section = section_of(small_face)
-  expect within(section, Reach(section.ground, Span { low: 9.0, high: 9.0 })) == [9.0]
+  expect for_grid(section, Reach(section.ground, Span { low: 9.0, high: 9.0 })) == [9.0]
 }
 
 test "a layer has closer stations around its outcrops, which a deeper layer doesn't get" {
