@@ -3,30 +3,14 @@
 // A slip in a weak layer has to be deep and large enough to count, and yet stay out of what's
 // below. Few pairs of ends may leave room for that, and the weakest is often one that only just
 // does. This module finds those by geometry alone, and solves no circle.
+part room_widening
+
 import ./arc { Arc, Bend, bend_allowed, deepest, flattest }
 import ./bends
 import ./outline { Outline }
 import ./pair { Pair, Reaches }
 import ./section { Section }
 import ./trial { Trial, ends }
-
-// The deepest circle between a pair of ends that stays above the base. It counts if its size is 1
-// or more. Below that, the size tells how near it comes.
-pub data Room { pair: Pair, bend: F64, size: F64 }
-
-const no_room = -F64.infinity()
-const widest_step = 0.125
-
-type Fit = cramped | touches_base | clears_base
-
-fn Room.fit(self) -> Fit {
-  if @size < 1.0 { :cramped } else if @bend < deepest { :touches_base } else { :clears_base }
-}
-
-// Under level ground, many rooms differ only by rounding.
-fn Room.exceeds(self, other: Room) -> Bool { @size > other.size + 1e-6 }
-
-fn Room.trial(self) -> Trial { Trial { pair: @pair, bend: @bend.clamp(flattest, deepest) } }
 
 // A base that circles are to stay above, and the most that they may bend.
 pub data Floor {
@@ -36,37 +20,76 @@ pub data Floor {
   max_bend: Bend = deepest,
 }
 
+// The deepest circle between a pair of ends that stays above a floor.
+//
+// Its adequacy is one number for all that a circle needs in order to count, so that any two rooms
+// can be compared. It counts at 1 or more, and below that the number tells how near it comes. It's
+// the least of these:
+// - Its bend, over that of the flattest arc.
+// - Its area over min-area, if there is one.
+// - Its depth over min-depth.
+// - If it leaves the ground, 1 less the widest gap over min-depth.
+//
+// It's `no_room` if there's no such circle: the ends are too close, or the base rises through the
+// straight line between them.
+pub data Room { pair: Pair, bend: F64, adequacy: F64 }
+
+// This is below every other adequacy, so it needs no case of its own when rooms are compared.
+const no_room = -F64.infinity()
+
 pub fn Floor.room(self, pair: Pair) -> Room {
-  (ground, settings) = (@section.ground, @section.settings)
-  nothing = Room { pair, bend: 0.0, size: no_room }
+  nothing = Room { pair, bend: 0.0, adequacy: no_room }
   (from, to) = ends(@section, pair) else return nothing
   bend = min(bend_allowed(from, to, @base, 0.0), @max_bend)
   if bend <= 0.0 { return nothing }
 
   arc = Arc(from, to, bend.clamp(flattest, deepest))
-  var size = bend / flattest, mean_depth = 0.0
+  by_size = lowered_for_size(bend / flattest, @section, arc)
+  Room { pair, bend, adequacy: lowered_for_gaps(by_size, @section, pair, arc) }
+}
+
+fn lowered_for_size(adequacy: F64, section: Section, arc: Arc) -> F64 {
+  (surface, settings) = (section.ground.outline, section.settings)
+  var lowest = adequacy, mean_depth = 0.0
   if settings.min_area is some(least) {
-    area = arc.area_below(ground.outline)
-    size = min(size, area / least)
-    mean_depth = area / (to.x - from.x)
+    area = arc.area_below(surface)
+    lowest = min(lowest, area / least)
+    mean_depth = area / (arc.right.x - arc.left.x)
   }
 
   // The greatest depth is slow to find, and it's at least the mean.
-  if mean_depth < size * settings.min_depth {
-    size = min(size, arc.depth_below(ground.outline) / settings.min_depth)
+  if mean_depth < lowest * settings.min_depth {
+    lowest = min(lowest, arc.depth_below(surface) / settings.min_depth)
   }
 
-  // It doesn't count if it leaves the ground either.
-  (first, beyond) = ground.vertices_between(pair.left, pair.right)
+  lowest
+}
+
+fn lowered_for_gaps(adequacy: F64, section: Section, pair: Pair, arc: Arc) -> F64 {
+  var lowest = adequacy
+  (first, beyond) = section.ground.vertices_between(pair.left, pair.right)
   for i in first..beyond {
-    corner = ground.outline.point(i)
+    corner = section.ground.outline.point(i)
     if arc.passes_above(corner) {
-      size = min(size, 1.0 - (arc.centre.distance_to(corner) - arc.radius) / settings.min_depth)
+      gap = arc.centre.distance_to(corner) - arc.radius
+      lowest = min(lowest, 1.0 - gap / section.settings.min_depth)
     }
   }
 
-  Room { pair, bend, size }
+  lowest
 }
+
+// A cramped room's circle doesn't count. One that clears the base is the deepest arc.
+type Fit = cramped | touches_base | clears_base
+
+fn Room.fit(self) -> Fit {
+  if @adequacy < 1.0 { :cramped } else if @bend < deepest { :touches_base } else { :clears_base }
+}
+
+fn Room.trial(self) -> Trial { Trial { pair: @pair, bend: @bend.clamp(flattest, deepest) } }
+
+// This many leave a millionth of the way between two rooms.
+const brink_halvings = 20
 
 // If two rooms don't fit in the same way, a circle between them is at two limits at once. It may
 // touch the base and only just count, or be the deepest arc and do either.
@@ -75,7 +98,7 @@ fn Floor.brink(self, one: Room, other: Room) -> Trial? {
 
   var inside = one, outside = other
   if one.fit() == :cramped or other.fit() == :touches_base { swap(edit inside, edit outside) }
-  for _ in 0..20 {
+  for _ in 0..brink_halvings {
     middle = @room(inside.pair.middle(outside.pair))
     if middle.fit() == inside.fit() { inside = middle } else { outside = middle }
   }
@@ -94,51 +117,26 @@ pub fn Floor.brinks_on(self, ring: [Pair]) -> List<Trial> {
   found
 }
 
-// Closes in on the most room between two pairs, from one between them that has more than either.
-fn Floor.widest_between(self, before: Room, start: Room, after: Room) -> Room {
-  var low = before, best = start, high = after
-  for _ in 0..12 {
-    if best.fit() != :cramped { break }
-    if 1.0 - best.size > 4.0 * (best.size - min(low.size, high.size)) { break }  // It's too flat.
-    (lower, higher) = (@room(low.pair.middle(best.pair)), @room(high.pair.middle(best.pair)))
-    (low, best, high) = if lower.size > max(best.size, higher.size) {
-      (low, lower, best)
-    } else if higher.size > best.size {
-      (best, higher, high)
-    } else {
-      (lower, best, higher)
+// The rooms on each side of one in a grid, with one of its ends at the station before or after.
+data Sides { before: Room?, after: Room? }
+
+// Those for the left end, and then those for the right.
+fn sides_at(rooms: [List<Room>], row: Int, column: Int) -> [Sides; 2] {
+  [
+    Sides { before: rooms.get(row - 1)?.get(column), after: rooms.get(row + 1)?.get(column) },
+    Sides { before: rooms[row].get(column - 1), after: rooms[row].get(column + 1) },
+  ]
+}
+
+fn Floor.brinks_beside(self, own: Room, around: [Sides]) -> List<Trial> {
+  var found = List<Trial>()
+  for sides in around {
+    for side in [sides.before, sides.after] {
+      found.push(@brink(own, side else continue) else continue)
     }
   }
 
-  best
-}
-
-// Moves both ends toward more room, until there's enough or no more to be had. The way may be along
-// a narrow ridge, so each ring is turned from the last.
-fn Floor.widest_near(self, start: Room) -> Room {
-  var best = start, step = widest_step
-  for round in 0..200 {
-    if best.fit() != :cramped or step < 1e-4 { break }
-    if 1.0 - best.size > 50.0 * step { break }  // Such small steps won't make up what's missing.
-    near = best.pair.ring(@reaches, step, turn: 0.3 * F64(round)).map(pair => @room(pair))
-    if near.max_by(room => room.size) is some(wider) and wider.exceeds(best) {
-      best = wider
-      step = min(step * 1.5, widest_step)
-    } else {
-      step *= 0.75
-    }
-  }
-
-  best
-}
-
-// The room's own circle if it counts, or if it's half that size, the one that cuts into the next
-// layer no more than it has to.
-fn Floor.least_cut(self, room: Room) -> Trial? {
-  if room.fit() != :cramped { return room.trial() }
-  if room.size < 0.5 { return none }
-
-  Trial { pair: room.pair, bend: (try bends.least(@section, room.pair)).for_both() }
+  found
 }
 
 // The circles to try at one cell of a grid of rooms. If it's cramped, they're the nearest that
@@ -146,28 +144,11 @@ fn Floor.least_cut(self, room: Room) -> Trial? {
 pub fn Floor.trials_at(self, rooms: [List<Room>], row: Int, column: Int) -> List<Trial> {
   own = rooms[row][column]
   match own.fit() {
-    :touches_base => return [own.trial()]
-    :clears_base => return []  // The main grid has the deepest arcs.
-    :cramped => {}
-  }
-
-  sides = [(-1, 0), (1, 0), (0, -1), (0, 1)].map(((down, across)) => {
-    rooms.get(row + down)?.get(column + across)
-  })
-
-  found = sides.filter_map(side => @brink(own, try side))
-
-  // All of the pairs that have room may lie between the stations, near one that comes closest.
-  var widest = List<Room>()
-  for line in sides.chunks(2) {
-    if line is [some(before), some(after)] and own.exceeds(before) and own.exceeds(after) {
-      widest.push(@widest_between(before, own, after))
+    :touches_base => [own.trial()]
+    :clears_base => []  // The main grid has the deepest arcs.
+    :cramped => {
+      around = sides_at(rooms, row, column)
+      @brinks_beside(own, around) + @widened(own, around)
     }
   }
-
-  if own.size > no_room and sides.all(side => side is not some(near) or own.exceeds(near)) {
-    widest.push(@widest_near(own))
-  }
-
-  found + widest.filter_map(room => @least_cut(room))
 }

@@ -22,14 +22,15 @@ type Place = Int where 30 <= it <= 65
 type Length = Int where 1 <= it <= 35
 type Area = Int where 1 <= it <= 20
 
-test "a room's circle is valid just if its size is 1 or more" (
+test "a room's circle is valid just if its adequacy is 1 or more" (
   left: Place,
   length: Length,
   area: Area,
 ) {
   section = section_of("{thin_soil}min-area {area}")
   room = rock_of(section).room(Pair { left: F64(left), right: F64(left + length) })
-  expect (room.size >= 1.0) == (analyse(section, room.trial()) is :solved(_) | :invalid(:balanced))
+  expect (room.adequacy >= 1.0)
+    == (analyse(section, room.trial()) is :solved(_) | :invalid(:balanced))
 }
 
 test "the circles at a brink touch the base and are only just large enough" {
