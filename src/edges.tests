@@ -1,18 +1,16 @@
-import ./samples { circle, section_of }
-import ./search { search }
-import ./tally { Tally }
+import ./samples { circle, section_of, slip_of, slope_ground, toe, weakest_slip }
 
+// Its base is deep and wide enough for any of the grounds below.
 const soil = "layer clay weight 20 cohesion 10 friction 25\nbase -50,-20 90,-20\n"
-const slope = "ground 0,10 20,10 40,0 60,0\n"
 
 fn edges_of(text: Str) -> List<Edge> {
   section = section_of(text + "\ngrid 8")
-  reached(section, search(section).weakest else panic("a circle is solved"))
+  reached(section, weakest_slip(section))
 }
 
 test "a circle with room around it is at no edge" {
-  expect edges_of(soil + slope) == []
-  expect edges_of(soil + slope + "left-end from 5 to 25\nright-end from 35 to 50") == []
+  expect edges_of(soil + slope_ground) == []
+  expect edges_of(soil + slope_ground + "left-end from 5 to 25\nright-end from 35 to 50") == []
 }
 
 test "ground that stops too soon is an edge" {
@@ -21,9 +19,9 @@ test "ground that stops too soon is an edge" {
 }
 
 test "either limit of either range is an edge" {
-  expect edges_of(soil + slope + each("left-end from 0 to 14", "left-end from 19 to 25"))
+  expect edges_of(soil + slope_ground + each("left-end from 0 to 14", "left-end from 19 to 25"))
     == [:left_end_range]
-  expect edges_of(soil + slope + each("right-end from 30 to 38", "right-end from 43 to 50"))
+  expect edges_of(soil + slope_ground + each("right-end from 30 to 38", "right-end from 43 to 50"))
     == [:right_end_range]
 }
 
@@ -37,43 +35,42 @@ test "a circle at the foot of a step is at the limit that the step stands on" {
 }
 
 test "soft clay slides on the firm base, and sand slides at the surface" {
-  expect edges_of(slope + "layer clay weight 20 cohesion 30 friction 0\nbase 0,-3 60,-3")
+  expect edges_of(slope_ground + "layer clay weight 20 cohesion 30 friction 0\nbase 0,-3 60,-3")
     == [:firm_base]
-  expect edges_of(slope + "layer sand weight 20 cohesion 0 friction 33\nbase 0,-3 60,-3")
+  expect edges_of(slope_ground + "layer sand weight 20 cohesion 0 friction 33\nbase 0,-3 60,-3")
     .has(:min_depth)
 }
 
 // The weakest circle of all has about 66 m2.
 test "min-area is an edge only if it holds the circle back" {
-  expect edges_of(soil + slope + "min-area 60") == []
-  expect edges_of(soil + slope + "min-area 120") == [:min_area]
+  expect edges_of(soil + slope_ground + "min-area 60") == []
+  expect edges_of(soil + slope_ground + "min-area 120") == [:min_area]
 }
 
 test "the margin at min-area is a strip 1 cm thick along the chord" {
-  section = section_of(soil + slope)
-  var tally = Tally.new()
-  _ = tally.try_circle(section, circle(10.0, 20.0 + 500.0.sqrt(), 0.5))
-  slip = tally.weakest else panic("the circle is solved")
+  section = section_of(soil + slope_ground)
+  slip = slip_of(section, circle(10.0, toe, 0.5))
   (thickness, edges) = each<(F64, List<Edge>)>((0.0099, [:min_area]), (0.0101, []))
   least = slip.arc.area_below(section.ground.outline) - thickness * 1000.0.sqrt()
-  expect reached(section_of(soil + slope + "min-area {least}"), slip) == edges
+  expect reached(section_of(soil + slope_ground + "min-area {least}"), slip) == edges
 }
 
 test "the flattest and the deepest arcs are edges" {
   sand = "layer sand weight 20 cohesion 0 friction 33\nbase 0,-9 60,-9\nmin-depth 0.01\n"
-  expect edges_of(slope + sand + "left-end from 20 to 21\nright-end from 39 to 40")
+  expect edges_of(slope_ground + sand + "left-end from 20 to 21\nright-end from 39 to 40")
     .has(:flattest_arc)
 
   // On a straight face of pure clay the weakest half angle is 66.8 degrees, and this one allows
   // 63.4.
   clay = "layer clay weight 20 cohesion 30 friction 0\nbase 0,-9 60,-9\n"
-  expect edges_of(slope + clay + "left-end from 22 to 22\nright-end from 30 to 30")
+  expect edges_of(slope_ground + clay + "left-end from 22 to 22\nright-end from 30 to 30")
     .has(:deepest_arc)
 }
 
 test "a wall of rock beside either end is the firm base too" {
   base = each("base 0,20 21,20 21,-20 60,-20", "base 0,-20 37,-20 37,20 60,20")
-  expect edges_of(slope + "layer clay weight 20 cohesion 10 friction 25\n" + base) == [:firm_base]
+  expect edges_of(slope_ground + "layer clay weight 20 cohesion 10 friction 25\n" + base)
+    == [:firm_base]
 }
 
 test "a slip hundreds of metres long that's held by a rib of rock is at the firm base" {
@@ -102,9 +99,7 @@ test "a sliver off a cliff of sand is as narrow as a circle may be" {
 test "a circle at the largest radius is the flattest, whatever its bend" {
   section = section_of(sand_cliff(9000))
   (left, is_near_limit) = each((19.9, true), (19.0, false))
-  var tally = Tally.new()
-  _ = tally.try_circle(section, circle(left, 9020.0, 0.5))
-  slip = tally.weakest else panic("the circle is solved")
+  slip = slip_of(section, circle(left, 9020.0, 0.5))
   expect reached(section, slip) == if is_near_limit { [Edge.flattest_arc] } else { [] }
 }
 
@@ -165,7 +160,7 @@ fn fenced_slope(fence: Fence?, percent: Percent, scale: Scale) -> Text {
 
 fn weakest_on(text: Str) -> (F64, List<Edge>) {
   section = section_of(text)
-  slip = search(section).weakest else panic("a circle is solved")
+  slip = weakest_slip(section)
   (slip.factor, reached(section, slip))
 }
 

@@ -1,12 +1,9 @@
 // These tests run the real main on a simulated machine.
 import server/scenarios { CommandResult, run_command, start_command }
-
-// The coarse grid keeps these tests quick.
-const soil = "layer clay weight 20 cohesion 10 friction 25\nbase 0,-9 60,-9\ngrid 3\n"
-const slope = "ground 0,10 20,10 40,0 60,0\n" + soil
+import ./samples { coarse_slope, slope, slope_soil }
 
 fn with_tool(scene: fn()) {
-  scenarios.run(main, autostart: false, files: [("in", slope)], scene)
+  scenarios.run(main, autostart: false, files: [("in", coarse_slope)], scene)
 }
 
 pub fn run_on_file(section: Str, options: Str = "") -> CommandResult {
@@ -29,13 +26,13 @@ test "a section is read from a file or from standard input" with scenarios {
     result = run_command("in")
     expect result.exit_code == 0 and result.stderr == ""
     expect result.stdout.starts_with("Lowest factor of safety: 1.")
-    expect run_command("-", input: slope) == result
+    expect run_command("-", input: coarse_slope) == result
   })
 }
 
 test "crossing boundaries are refused, and nothing is printed" with scenarios {
   with_tool(() => {
-    input = slope + "layer sand weight 19 cohesion 0 friction 33\nbase 0,-12 60,-8"
+    input = coarse_slope + "layer sand weight 19 cohesion 0 friction 33\nbase 0,-12 60,-8"
     expect run_command("-", input: input) == CommandResult {
       exit_code: 1,
       stderr: "slope: line 6: soil boundaries cross: the base of sand is above the base of clay"
@@ -61,14 +58,14 @@ test "bases that cross by a millimetre are refused" with scenarios {
 
 test "a file with a part missing is refused, with no line to point to" with scenarios {
   with_tool(() => {
-    expect run_command("-", input: soil)
+    expect run_command("-", input: slope_soil)
       == CommandResult { exit_code: 1, stderr: "slope: there's no ground\n" }
   })
 }
 
 test "when no circle is solved there are counts, but no factor" with scenarios {
   with_tool(() => {
-    result = run_command("-", input: "ground 0,0 60,0\n" + soil)
+    result = run_command("-", input: "ground 0,0 60,0\n{slope_soil}grid 3")
     expect result.exit_code == 4
     expect result.stdout.starts_with("Circles tried: ") and result.stdout.contains(" 0 solved ")
     expect result.stderr == "slope: no circle was solved, so there's no factor\n"
@@ -96,21 +93,22 @@ test "the summary comes first, and each case's report is that of a file with jus
     with scenarios {
   with_tool(() => {
     (dry, wet) = ("load 5 from 0 to 9\n", "water 0,4 60,4\n")
-    input = "{slope}case dry required 1.5\n{dry}case wet required 1.2\n{wet}"
+    input = "{coarse_slope}case dry required 1.5\n{dry}case wet required 1.2\n{wet}"
     summary = "dry: 1.61, required 1.50, passes\nwet: 1.26, required 1.20, passes, 1 warning\n"
       + "Governing case: wet\n"
     expect run_command("--summary -", input: input) == CommandResult { stdout: summary }
     expect run_command("-", input: input) == CommandResult {
       stdout: summary
-        + "\nCase dry\n{run_command("-", input: slope + dry).stdout}"
-        + "\nCase wet\n{run_command("-", input: slope + wet).stdout}",
+        + "\nCase dry\n{run_command("-", input: coarse_slope + dry).stdout}"
+        + "\nCase wet\n{run_command("-", input: coarse_slope + wet).stdout}",
     }
   })
 }
 
 test "a case that fails exits with 5, unless another has no solved circle" with scenarios {
   with_tool(() => {
-    failing = "ground 0,0 60,0\n{soil}case loaded required 10\nload 200 from 20 to 30\n"
+    failing =
+      "ground 0,0 60,0\n{slope_soil}grid 3\ncase loaded required 10\nload 200 from 20 to 30\n"
     result = run_command("-", input: failing)
     expect result.exit_code == 5 and result.stdout.contains("FAILS")
     expect result.stderr == "slope: a case is below its required factor\n"
@@ -278,14 +276,15 @@ test "a setting inside a case, or ponded with no water table, refuses the whole 
     ),
   )
   with_tool(() => {
-    expect run_command("-", input: slope.replace("grid 3\n", "") + cases)
+    expect run_command("-", input: slope + cases)
       == CommandResult { exit_code: 1, stderr: "slope: {message}\n" }
   })
 }
 
 test "a case's report is the same whatever other cases there are, in any order" with scenarios {
   set_time_limit(120s)
-  common = slope.replace("friction 25", "friction 25 undrained 40") + "water 0,2 60,2\nslices 10\n"
+  common =
+    coarse_slope.replace("friction 25", "friction 25 undrained 40") + "water 0,2 60,2\nslices 10\n"
   cases = [
     "case a required 1\nundrained\nload 30 from 10 to 20\n",
     "case b required 1\nwater 0,6 60,6\nponded\nquake 0.1\nmin-area 200\n",
@@ -363,7 +362,7 @@ test "min-area may come before the ground" with scenarios {
 
 test "when no circle is large enough there are counts, but no factor" with scenarios {
   with_tool(() => {
-    result = run_command("-", input: slope + "min-area 900")
+    result = run_command("-", input: coarse_slope + "min-area 900")
     expect result.exit_code == 4 and result.stdout.starts_with("Circles tried: ")
     expect result.stdout.ends_with(" are too small\n")
   })
@@ -443,14 +442,7 @@ test "a second min-area in one case refuses the file" with scenarios {
 }
 
 // The plain slope, with these points in its crest.
-fn with_crest(points: Str) -> Text {
-  """
-    ground 0,10 {points} 20,10 40,0 60,0
-    layer clay weight 20 cohesion 10 friction 25
-    base 0,-9 60,-9
-
-    """
-}
+fn with_crest(points: Str) -> Text { slope.replace(" 20,10", " {points} 20,10") }
 
 test "ground with a crack of no width is refused" with scenarios {
   points = each("17,10 17,7 17,10", "17,10 17,7 17,9", "17,10 17.0004,7 16.9996,7 17,10")

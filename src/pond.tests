@@ -1,12 +1,7 @@
-import ./samples { circle, in_case, section_of }
+import ./samples { circle, in_case, section_of, slip_of }
 import ./search { search }
 import ./section { Section }
-import ./trial { Slip, Trial, analyse }
-
-fn slip_of(text: Str, lines: Str, trial: Trial) -> Slip {
-  :solved(slip) = analyse(in_case(text, lines), trial) else panic("the circle is solved")
-  slip
-}
+import ./trial { Trial, analyse }
 
 const clay = "\nlayer clay weight 20 cohesion 40 friction 0\nbase 0,-9 40,-9"
 
@@ -16,7 +11,7 @@ test "water on the open side of a vertical face thrusts at a third of its depth"
     ("0,0 20,0 20,6 40,6", "0,3 20,3 20,{behind} 40,{behind}", circle(20.0, 32.0, 0.4)),
     ("0,6 20,6 20,0 40,0", "0,{behind} 20,{behind} 20,3 40,3", circle(14.0, 26.0, 0.4)),
   )
-  slip = slip_of("ground {ground}{clay}", "water {water}\nponded", trial)
+  slip = slip_of(in_case("ground {ground}{clay}", "water {water}\nponded"), trial)
   [slice] =
     slip.slices.filter(each => each.thrust.force != 0.0) else panic("one slice has the face")
   expect slice.height > 5.0 and slice.thrust.force.is_near(-9.81 * 4.5, 1e-9)
@@ -26,8 +21,7 @@ test "water on the open side of a vertical face thrusts at a third of its depth"
 
 test "a pond against a slope weighs what its area does, and presses at right angles" {
   slip = slip_of(
-    "ground 0,5 10,5 20,0 40,0" + clay,
-    "water 0,3 40,3\nponded",
+    in_case("ground 0,5 10,5 20,0 40,0" + clay, "water 0,3 40,3\nponded"),
     circle(7.0, 10.0 + 125.0.sqrt() + 2.0, 0.6),
   )
 
@@ -38,7 +32,7 @@ test "a pond against a slope weighs what its area does, and presses at right ang
 test "ponded changes nothing while the water is underground" {
   text = "ground 0,5 10,5 20,0 40,0\nwater 0,3 40,-9" + clay
   trial = circle(7.0, 24.0, 0.6)
-  expect slip_of(text, "ponded", trial) == slip_of(text, "", trial)
+  expect slip_of(in_case(text, "ponded"), trial) == slip_of(in_case(text, ""), trial)
 }
 
 test "level ground under level water has nothing to drive it" {
@@ -171,7 +165,7 @@ test "a sliver off a vertical face of sand has the dry factor, however deep the 
     base {x},-13 {x + 28.0},-13
     """)
   trial = circle(7.989, 11.0, 0.01)
-  expected = slip_of(texts[1], "", trial).factor
-  drowned = slip_of(texts[0], "ponded\nwater {x},{depth} {x + 28.0},{depth}", trial)
+  expected = slip_of(in_case(texts[1], ""), trial).factor
+  drowned = slip_of(in_case(texts[0], "ponded\nwater {x},{depth} {x + 28.0},{depth}"), trial)
   expect drowned.factor.is_near(expected, 0.005 * expected)
 }

@@ -1,7 +1,11 @@
 import ./design { Case }
 import ./model
-import ./samples { circle, in_case, layered, section_of }
+import ./samples {
+  circle, coarse_slope, in_case, layered, section_of, slip_of, slope, slope_ground, slope_soil, toe,
+  weakest_slip,
+}
 import ./search { search }
+import ./trial { Trial }
 import ./verdict { judge }
 
 fn report_on(text: Str) -> Text {
@@ -9,10 +13,13 @@ fn report_on(text: Str) -> Text {
   write(section, search(section)) else panic("a circle is solved")
 }
 
-fn number(word: Str) -> F64 { word.to_float() else panic("{word} is a number") }
+fn tally_of(section: Section, trials: [Trial]) -> Tally {
+  var tally = Tally.new()
+  for trial in trials { _ = tally.try_circle(section, trial) }
+  tally
+}
 
-const slope = "ground 0,10 20,10 40,0 60,0\n"
-const clay = "layer clay weight 20 cohesion 10 friction 25\nbase 0,-9 60,-9\n"
+fn number(word: Str) -> F64 { word.to_float() else panic("{word} is a number") }
 
 expect factor_text(0.9996) == "0.999"
 expect fixed(-0.001, 2) == "0.00"
@@ -55,7 +62,7 @@ test "the printed factor follows by hand from the printed slices" {
 
 test "each column of the table holds what its heading says" {
   section = section_of(layered + "grid 3")
-  slip = search(section).weakest else panic("a circle is solved")
+  slip = weakest_slip(section)
   rows = slice_table(section, slip).lines().map(line => line.words().list())
   expect rows[0].join(" ")
     == "slice x width height alpha weight load pore m-alpha resist drive soil"
@@ -99,16 +106,8 @@ test "each column of the table holds what its heading says" {
 }
 
 test "the report has the tally's own circle and counts" {
-  section = section_of(slope + clay)
-  var tally = Tally.new()
-  for trial in [
-    circle(10.0, 20.0 + 500.0.sqrt(), 0.5),
-    circle(2.0, 2.0, 0.5),
-    circle(2.0, 12.0, 0.5),
-  ] {
-    _ = tally.try_circle(section, trial)
-  }
-
+  section = section_of(slope)
+  tally = tally_of(section, [circle(10.0, toe, 0.5), circle(2.0, 2.0, 0.5), circle(2.0, 12.0, 0.5)])
   expect (write(section, tally) else "").lines()[1..5] == [
     "Circle: centre (31.937, 25.811), radius 27.041 m",
     "Slip: from (10.000, 10.000) to (40.000, 0.000), sliding right",
@@ -119,9 +118,8 @@ test "the report has the tally's own circle and counts" {
 
 // The chord cuts a triangle of 50 m2 off the slope, and the arc hangs 109.82 m2 below the chord.
 test "with min-area, the circle's area follows its ends" {
-  section = section_of(slope + clay + "min-area 20")
-  var tally = Tally.new()
-  _ = tally.try_circle(section, circle(10.0, 20.0 + 500.0.sqrt(), 0.5))
+  section = section_of(slope + "min-area 20")
+  tally = tally_of(section, [circle(10.0, toe, 0.5)])
   expect (write(section, tally) else "").lines()[2..5] == [
     "Slip: from (10.000, 10.000) to (40.000, 0.000), sliding right",
     "Area: 159.82 m2",
@@ -130,22 +128,19 @@ test "with min-area, the circle's area follows its ends" {
 }
 
 test "the circles that are too small are counted last" {
-  section = section_of(slope + clay + "min-area 20")
-  var tally = Tally.new()
-  for (left, right) in [(2.0, 12.0), (2.0, 2.0), (0.0, 20.0), (25.0, 30.0)] {
-    _ = tally.try_circle(section, circle(left, right, 0.5))
-  }
-
+  section = section_of(slope + "min-area 20")
+  pairs = [(2.0, 12.0), (2.0, 2.0), (0.0, 20.0), (25.0, 30.0)]
+  tally = tally_of(section, pairs.map(((left, right)) => circle(left, right, 0.5)))
   expect counts(tally).lines()[1]
     == "Invalid: 1 are too thin, 1 have nothing to drive them, 2 are too small"
 }
 
 test "each warning is given when it applies, and not otherwise" {
-  expect not report_on(slope + clay + "water 0,5 30,5 40,0 60,0").contains("Warning")
-  expect report_on(slope + clay + "left-end from 0 to 9")
+  expect not report_on(slope + "water 0,5 30,5 40,0 60,0").contains("Warning")
+  expect report_on(slope + "left-end from 0 to 9")
     .contains("Warning: the circle is at the search's edge:\n  its left end is at a limit")
-  expect report_on(slope + clay + "iterations 3").contains("Warning: some circles didn't converge")
-  expect report_on(slope + clay + "water 0,5 60,5").contains("Warning: the water table is above")
+  expect report_on(slope + "iterations 3").contains("Warning: some circles didn't converge")
+  expect report_on(slope + "water 0,5 60,5").contains("Warning: the water table is above")
   expect report_on("""
     ground 0,0 60,0
     layer crust weight 20 cohesion 0 friction 45
@@ -158,15 +153,14 @@ test "each warning is given when it applies, and not otherwise" {
 }
 
 test "a small m-alpha at a steep upper end isn't warned of" {
-  section = section_of(slope + "layer clay weight 20 cohesion 30 friction 1\nbase 0,-30 60,-30")
-  var tally = Tally.new()
-  _ = tally.try_circle(section, circle(15.0, 42.0, 1.0))
-  slip = tally.weakest else panic("the circle is solved")
+  section =
+    section_of(slope_ground + "layer clay weight 20 cohesion 30 friction 1\nbase 0,-30 60,-30")
+  slip = slip_of(section, circle(15.0, 42.0, 1.0))
   expect slip.slices[0].m_alpha(slip.factor) < 0.2 and not has_unreliable_toe(slip)
 }
 
 test "soil with no strength has the factor 0" {
-  text = report_on(slope + "layer mud weight 20 cohesion 0 friction 0\nbase 0,-9 60,-9")
+  text = report_on(slope_ground + "layer mud weight 20 cohesion 0 friction 0\nbase 0,-9 60,-9")
   expect text.starts_with("Lowest factor of safety: 0.000 (below 1: the slope fails)\n")
   expect not text.contains("NaN") and not text.contains("Infinity")
 }
@@ -294,9 +288,9 @@ test "two decimals are rounded down, even one float away from a required factor"
 
 test "the summary has a line for each case, and each report follows under its name" {
   verdicts = [
-    judge(section_of(slope + clay + "grid 3"), Case { name: "dry", required: 1.5 }),
-    judge(section_of(slope + clay + "grid 3\nwater 0,4 60,4"), Case { name: "wet", required: 2 }),
-    judge(section_of(slope + clay + "min-depth 1000"), Case { name: "deep", required: 1 }),
+    judge(section_of(coarse_slope), Case { name: "dry", required: 1.5 }),
+    judge(section_of(coarse_slope + "water 0,4 60,4"), Case { name: "wet", required: 2 }),
+    judge(section_of(slope + "min-depth 1000"), Case { name: "deep", required: 1 }),
   ]
   expect case_summary(verdicts) == """
     dry: 1.61, required 1.50, passes
@@ -326,9 +320,9 @@ fn cell(row: Map<Text, Text>, heading: Str) -> F64 {
 test "with an earthquake or standing water, the table still follows by hand, whichever way it slides" {
   ground = each("0,10 20,10 30,4 30,0 60,0", "0,0 30,0 30,4 40,10 60,10")
   lines = each("quake 0.15", "ponded", "quake 0.15\nponded")
-  soil = clay.replace("cohesion 10", "cohesion 40")
+  soil = slope_soil.replace("cohesion 10", "cohesion 40")
   section = in_case("ground {ground}\n{soil}water 0,7 60,7\nload 9 from 0 to 60\ngrid 3", lines)
-  slip = search(section).weakest else panic("a circle is solved")
+  slip = weakest_slip(section)
   table = slice_table(section, slip)
   expect table.contains("q-drive") == lines.contains("quake")
   expect table.contains("p-drive") == lines.contains("ponded")

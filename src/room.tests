@@ -1,4 +1,4 @@
-import ./samples { section_of }
+import ./samples { section_of, slip_of }
 import ./trial { analyse }
 
 // Soil on rock, which it follows over the crest and through the toe.
@@ -11,11 +11,6 @@ const thin_soil = """
 
 fn rock_of(section: Section) -> Floor {
   Floor { section, reaches: Reaches(section), base: section.firm_base() }
-}
-
-fn arc_of(section: Section, trial: Trial) -> Arc {
-  :solved(slip) = analyse(section, trial) else panic("the circle is solved")
-  slip.arc
 }
 
 type Place = Int where 30 <= it <= 65
@@ -38,7 +33,7 @@ test "the circles at a brink touch the base and are only just large enough" {
   found = rock_of(section).brinks_on(Pair { left: 44.0, right: 56.0 }.ring(Reaches(section), 0.125))
   expect found.size == 2
   for trial in found {
-    arc = arc_of(section, trial)
+    arc = slip_of(section, trial).arc
     expect arc.depth_below(section.firm_base()).is_near(0.0, 1e-6)
     expect arc.area_below(section.ground.outline).is_near(10.0, 1e-4)
   }

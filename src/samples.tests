@@ -1,11 +1,12 @@
-// Short ways for tests to build their inputs.
+// What the tests share: some sections, and short ways to build inputs and to solve circles.
 import ./arc { Bend }
 import ./outline { Outline, Vertex, millimetres }
 import ./pair { Pair }
 import ./parser
+import ./search { search }
 import ./section { Section }
 import ./strata { Layer, Soil }
-import ./trial { Trial }
+import ./trial { Slip, Trial, analyse }
 
 // Takes points in metres.
 pub fn line(points: [(F64, F64)]) -> Outline {
@@ -36,6 +37,25 @@ pub fn in_case(text: Str, lines: Str) -> Section {
 pub fn circle(left: F64, right: F64, bend: Bend) -> Trial {
   Trial { pair: Pair { left, right }, bend }
 }
+
+pub fn slip_of(section: Section, trial: Trial) -> Slip {
+  :solved(slip) = analyse(section, trial) else panic("the circle is solved")
+  slip
+}
+
+pub fn weakest_slip(section: Section) -> Slip {
+  search(section).weakest else panic("a circle is solved")
+}
+
+// The plain slope is 10 m high at 1 in 2, and its factor is 1.619. Along the ground, its toe is at
+// `toe`.
+pub const slope_ground = "ground 0,10 20,10 40,0 60,0\n"
+pub const slope_soil = "layer clay weight 20 cohesion 10 friction 25\nbase 0,-9 60,-9\n"
+pub const slope = slope_ground + slope_soil
+pub const toe = 20.0 + 500.0.sqrt()
+
+// The same, on a grid that's coarse enough to keep a test quick.
+pub const coarse_slope = slope + "grid 3\n"
 
 // A cut through three soils, with a water table and a load.
 pub const layered = """

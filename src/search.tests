@@ -1,7 +1,8 @@
 import ./cuts
 import ./edges
 import ./model
-import ./samples { circle, layered, line, section_of }
+import ./samples { circle, layered, line, section_of, slip_of, slope, weakest_slip }
+import ./trial { Slip, Trial }
 
 test "level ground has no weakest circle" {
   tally = search(section_of("""
@@ -157,27 +158,36 @@ test "the weakest circle's ends are within their ranges" (left: [Place; 2], righ
   expect F64(rights[0]) - 1e-9 <= arc.right.x <= F64(rights[1]) + 1e-9
 }
 
-test "refining alone gets from a poor circle to the weakest" {
-  text =
-    "ground 0,10 20,10 40,0 60,0\nlayer clay weight 20 cohesion 10 friction 25\nbase 0,-9 60,-9"
-  (section, trial) = (section_of(text), circle(2.0, 60.0, 0.4))
+// Returns where refining from a circle stops, and the circles that it tried on the way.
+fn refined_from(section: Section, trial: Trial, known: [Candidate] = []) -> (Candidate, Tally) {
   var tally = Tally.new()
-  factor = tally.try_circle(section, trial) else panic("the circle is solved")
-  expect factor > 1.5 * lowest_factor(text)
-  _ = refine(edit tally, section, Reaches(section), Candidate { trial, factor })
-  expect tally.weakest is some(slip) and slip.factor.is_near(lowest_factor(text), 0.0005)
+  start = Candidate { trial, factor: slip_of(section, trial).factor }
+  end = refine(edit tally, section, Reaches(section), start, known)
+  (end, tally)
+}
+
+// The weakest of a circle and all that refining tries from it.
+fn refined_slip(section: Section, trial: Trial) -> Slip {
+  start = slip_of(section, trial)
+  if refined_from(section, trial).1.weakest is some(slip) and slip.factor < start.factor {
+    slip
+  } else {
+    start
+  }
+}
+
+test "refining alone gets from a poor circle to the weakest" {
+  (section, trial, lowest) = (section_of(slope), circle(2.0, 60.0, 0.4), lowest_factor(slope))
+  expect slip_of(section, trial).factor > 1.5 * lowest
+  expect refined_slip(section, trial).factor.is_near(lowest, 0.0005)
 }
 
 test "refining stops where it has been before, but not for a circle that's stronger there" {
-  section = section_of(layered)
-  trial = circle(10.0, 50.0, 0.4)
-  var first = Tally.new(), again = Tally.new(), unhelped = Tally.new()
-  start = Candidate { trial, factor: first.try_circle(section, trial) else panic("it's solved") }
-  end = refine(edit first, section, Reaches(section), start)
-  _ = refine(edit again, section, Reaches(section), start, [end])
+  (section, trial) = (section_of(layered), circle(10.0, 50.0, 0.4))
+  (end, first) = refined_from(section, trial)
+  (_, again) = refined_from(section, trial, [end])
   expect 0 < again.tried < first.tried * 3 / 4
-  expect refine(edit unhelped, section, Reaches(section), start, [Candidate { ..end, factor: 9.0 }])
-    == end
+  expect refined_from(section, trial, [Candidate { ..end, factor: 9.0 }]).0 == end
 }
 
 test "a trench that fails is found in a kilometre of rolling ground" {
@@ -273,10 +283,7 @@ test "at any size, refining comes to rest within the edge that holds it" (
     slices 10
     """)
   trial = circle(27.0 * k, 42.0 * k, 0.4)
-  var tally = Tally.new()
-  factor = tally.try_circle(section, trial) else panic("the circle is solved")
-  _ = refine(edit tally, section, Reaches(section), Candidate { trial, factor })
-  expect tally.weakest is some(slip) and edges.reached(section, slip).has(:firm_base)
+  expect edges.reached(section, refined_slip(section, trial)).has(:firm_base)
 }
 
 // A steep cut in sandy soil, whose toe is at (25, 0). The smaller a slip is, the weaker it is.
@@ -315,11 +322,7 @@ test "refining slides along min-area to the weakest circle that's large enough" 
   area = each(15.0, 25.0, 40.0)
   section = section_of("{steep_cut}min-area {area}")
   trial = circle(8.0, section.ground.distances_at(25.0).0, 0.2)
-  var tally = Tally.new()
-  factor = tally.try_circle(section, trial) else panic("the circle is solved")
-  _ = refine(edit tally, section, Reaches(section), Candidate { trial, factor })
-  expected = lowest_through_the_toe(section, area)
-  expect tally.weakest is some(slip) and slip.factor.is_near(expected, 0.002)
+  expect refined_slip(section, trial).factor.is_near(lowest_through_the_toe(section, area), 0.002)
 }
 
 type Side = Int where 1 <= it <= 20
@@ -328,7 +331,7 @@ test "by the model's measure, the weakest circle never has less soil than min-ar
   set_time_limit(120s)
   area = side * side
   section = section_of("{layered}min-area {area}\nslices 10\ngrid 2")
-  arc = search(section).weakest?.arc else panic("a circle is solved")
+  arc = weakest_slip(section).arc
   found = model.area(section, arc.centre.x, arc.centre.y, arc.radius, arc.left.x, arc.right.x)
   expect found >= F64(area) - 1e-6
 }
@@ -358,10 +361,7 @@ const seam_under_sand = """
 test "refining slides along a base and min-area at once" {
   section = section_of(seam_under_sand)
   trial = circle(15.0, 32.0, 0.1)
-  var tally = Tally.new()
-  factor = tally.try_circle(section, trial) else panic("the circle is solved")
-  expect refine(edit tally, section, Reaches(section), Candidate { trial, factor }).factor
-    .is_near(2.618, 0.002)
+  expect refined_from(section, trial).0.factor.is_near(2.618, 0.002)
 }
 
 // The separate model of a review confirmed this factor and the next.

@@ -1,6 +1,6 @@
 import math { pi }
 import ./model
-import ./samples { circle, in_case, layered, section_of }
+import ./samples { circle, in_case, layered, section_of, slip_of }
 
 const bank = """
   ground 0,10 20,10 20,0 40,0 50,10 70,10
@@ -239,11 +239,6 @@ test "in an earthquake, a circle's outcome matches the model's" (
   start = 0.3 + 2.0 * F64(left)
   trial = circle(start, start + 12.0 + 2.5 * F64(length), F64(tenths) / 10.0)
   expect_model_agrees(in_case(site.text(fine), "quake {F64(quake) / 100.0}"), trial)
-}
-
-fn slip_of(section: Section, trial: Trial) -> Slip {
-  :solved(slip) = analyse(section, trial) else panic("the circle is solved")
-  slip
 }
 
 // The arc is pi r long, and the centre of gravity of its half disc is 4 r / 3 pi below the centre.

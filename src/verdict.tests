@@ -1,29 +1,21 @@
-import ./samples { line, section_of }
+import ./samples { coarse_slope, line, section_of }
 import ./section { Load, Span }
 
-const slope = """
-  ground 0,10 20,10 40,0 60,0
-  layer clay weight 20 cohesion 10 friction 25
-  base 0,-9 60,-9
-  grid 3
-
-  """
-
 test "a case's water replaces the shared table, and its loads add to the shared ones" {
-  verdict = judge(section_of(slope + "water 0,-1 60,-1\nload 5 from 0 to 9"), Case {
+  verdict = judge(section_of(coarse_slope + "water 0,-1 60,-1\nload 5 from 0 to 9"), Case {
     name: "wet",
     required: 1.3,
     water: line([(0.0, 6.0), (60.0, -2.0)]),
     loads: [Load { pressure: 20.0, span: Span { low: 12.0, high: 18.0 } }],
   })
 
-  alone = section_of(slope + "water 0,6 60,-2\nload 5 from 0 to 9\nload 20 from 12 to 18")
+  alone = section_of(coarse_slope + "water 0,6 60,-2\nload 5 from 0 to 9\nload 20 from 12 to 18")
   expect verdict.tally.weakest == search(alone).weakest
 }
 
-// The factor of `slope` is 1.619, and a min-depth of 1000 leaves it no circle.
+// The factor of the plain slope is 1.619, and a min-depth of 1000 leaves it no circle.
 fn verdict_on(required: Required, settings: Str = "") -> Verdict {
-  judge(section_of(slope + settings), Case { name: "a", required })
+  judge(section_of(coarse_slope + settings), Case { name: "a", required })
 }
 
 test "a case passes if it has a factor, and that's at least the required one" {
