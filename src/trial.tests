@@ -44,6 +44,15 @@ test "a circle of exactly min-area is large enough, and loads and water add noth
     is :invalid(:too_small)
 }
 
+test "a sliver off an enormous cliff is too thin" {
+  section = section_of("""
+    ground -1,0 0,0 0.02,-90000 0.04,-180000
+    layer clay weight 20 cohesion 5 friction 0
+    base -1,-1e6 1,-1e6
+    """)
+  expect analyse(section, circle(0.99, 170_000.0, 0.01)) is :invalid(:too_thin)
+}
+
 test "a mass slides down whichever face it's on" {
   expect outcome(10.0, 30.0, 0.3) is :solved(Slip { direction: :right, .. })
   expect outcome(10.0, 26.0, 0.3) is :solved(Slip { direction: :right, .. })
@@ -52,6 +61,43 @@ test "a mass slides down whichever face it's on" {
 
 test "a circle that runs out of iterations is unconverged" {
   expect outcome(10.0, 30.0, 0.3, "iterations 1") is :unconverged
+}
+
+fn arc_between_ends(section: Section, trial: Trial) -> Arc {
+  (from, to) = ends(section, trial.pair) else panic("they're apart")
+  Arc(from, to, trial.bend)
+}
+
+// What a test knows about its masses, which sets how closely they have to match the model.
+type Drive = driven | maybe_balanced
+
+// A factor has to be within 0.2% of the model's. That of a mass that's nearly balanced has no
+// bound, so where there may be one, reciprocals are compared, with 0.001 more to spare.
+fn Drive.accepts(self, found: F64, expected: F64) -> Bool {
+  match self {
+    :driven => found.is_near(expected, 0.002 * expected)
+    :maybe_balanced => (1.0 / found).is_near(1.0 / expected, 0.001 + 0.002 / expected)
+  }
+}
+
+fn expect_model_agrees(section: Section, trial: Trial, drive: Drive = :maybe_balanced) {
+  arc = arc_between_ends(section, trial)
+  (from, to) = (arc.left, arc.right)
+
+  // The strips have to be much thinner than the slices, or they miss a sliver of soil at the toe.
+  strips = max(4000, 16 * section.settings.slices)
+  expected = model.factor(section, arc.centre.x, arc.centre.y, arc.radius, from.x, to.x, strips)
+  match analyse(section, trial) {
+    :solved(slip) => expect expected is some(factor) and drive.accepts(slip.factor, factor)
+    :invalid(:balanced) if drive == :maybe_balanced =>
+      expect expected is some(factor) and not (factor < 100.0)
+    :invalid(:too_thin) => for i in 0..=1000 {
+      x = from.toward(to, F64(i) / 1000.0).x
+      expect model.height(section.ground.outline, x) - arc.height_at(x) < 0.01
+    }
+    :invalid(_) => expect expected is none
+    :unconverged => expect false
+  }
 }
 
 type LeftEnd = Int where 0 <= it <= 25
@@ -63,28 +109,15 @@ test "a circle's factor, and whether it's underground, match the model's" (
   right: RightEnd,
   percent: Percent,
 ) {
-  expect_layered_cut_agrees(left, right, percent)
+  expect_layered_cut_agrees(circle(F64(left), F64(right), F64(percent) / 100.0))
 }
 
 test "a circle that's 9 mm deep is underground, but too thin" {
-  expect_layered_cut_agrees(25, 28, 1)
+  expect_layered_cut_agrees(circle(25.0, 28.0, 0.01))
 }
 
-fn expect_layered_cut_agrees(left: LeftEnd, right: RightEnd, percent: Percent) {
-  section = section_of(layered + "slices 100\nmin-depth 0.01")
-  trial = circle(F64(left), F64(right), F64(percent) / 100.0)
-  (from, to) = ends(section, trial.pair) else panic("they're apart")
-  arc = Arc(from, to, trial.bend)
-  expected = model.factor(section, arc.centre.x, arc.centre.y, arc.radius, from.x, to.x, 4000)
-  match analyse(section, trial) {
-    :solved(slip) => expect expected is some(factor) and slip.factor.is_near(factor, factor * 0.002)
-    :invalid(:too_thin) => for i in 0..=1000 {
-      x = from.toward(to, F64(i) / 1000.0).x
-      expect model.height(section.ground.outline, x) - arc.height_at(x) < 0.01
-    }
-    :invalid(_) => expect expected is none
-    :unconverged => expect false
-  }
+fn expect_layered_cut_agrees(trial: Trial) {
+  expect_model_agrees(section_of(layered + "slices 100\nmin-depth 0.01"), trial, :driven)
 }
 
 type Metres = Int where 0 <= it <= 8
@@ -125,48 +158,32 @@ fn Site.text(self, slices: Int = 200) -> Text {
     """
 }
 
-fn expect_model_agrees(section: Section, trial: Trial) {
-  (from, to) = ends(section, trial.pair) else panic("they're apart")
-  arc = Arc(from, to, trial.bend)
+// A circle's ends on a Site. The left one is on or near the first face.
+data Ends { left: Metres, length: Metres }
 
-  // The strips have to be much thinner than the slices, or they miss a sliver of soil at the toe.
-  strips = max(4000, 16 * section.settings.slices)
-  expected = model.factor(section, arc.centre.x, arc.centre.y, arc.radius, from.x, to.x, strips)
-
-  // Reciprocals are compared, since the factor of a mass that's nearly balanced has no bound.
-  match analyse(section, trial) {
-    :solved(slip) => expect expected is some(factor)
-      and (1.0 / slip.factor).is_near(1.0 / factor, 0.001 + 0.002 / factor)
-    :invalid(:balanced) => expect expected is some(factor) and not (factor < 100.0)
-    :invalid(_) => expect expected is none
-    :unconverged => expect false
-  }
+fn Ends.circle(self, bend: Bend) -> Trial {
+  start = 0.3 + 2.0 * F64(@left)
+  circle(start, start + 12.0 + 2.5 * F64(@length), bend)
 }
 
 test "on any two faces, with steps, water and loads, a circle's outcome matches the model's" (
   site: Site,
-  left: Metres,
-  length: Metres,
+  place: Ends,
   tenths: Tenths,
 ) {
   set_time_limit(120s)
-  start = 0.3 + 2.0 * F64(left)
-  trial = circle(start, start + 12.0 + 2.5 * F64(length), F64(tenths) / 10.0)
+  trial = place.circle(F64(tenths) / 10.0)
   expect_model_agrees(section_of(site.text()), trial)
 }
 
 test "on any two faces, a circle's area matches the model's" (
   site: Site,
-  left: Metres,
-  length: Metres,
+  place: Ends,
   percent: Percent,
 ) {
   section = section_of(site.text())
-  start = 0.3 + 2.0 * F64(left)
-  (from, to) = ends(section, Pair { left: start, right: start + 12.0 + 2.5 * F64(length) })
-    else panic("they're apart")
-  arc = Arc(from, to, F64(percent) / 100.0)
-  expected = model.area(section, arc.centre.x, arc.centre.y, arc.radius, from.x, to.x)
+  arc = arc_between_ends(section, place.circle(F64(percent) / 100.0))
+  expected = model.area(section, arc.centre.x, arc.centre.y, arc.radius, arc.left.x, arc.right.x)
   expect arc.area_below(section.ground.outline).is_near(expected, 1e-4)
 }
 
@@ -179,15 +196,6 @@ test "a circle that passes a tenth of a millimetre over the toe leaves the groun
   trial = circle(10.3, 39.8, 0.4)
   expect analyse(section, trial) is :invalid(:leaves_ground)
   expect_model_agrees(section, trial)
-}
-
-test "a sliver off an enormous cliff is too thin" {
-  section = section_of("""
-    ground -1,0 0,0 0.02,-90000 0.04,-180000
-    layer clay weight 20 cohesion 5 friction 0
-    base -1,-1e6 1,-1e6
-    """)
-  expect analyse(section, circle(0.99, 170_000.0, 0.01)) is :invalid(:too_thin)
 }
 
 // A block of foam fill behind the crest, from x = `left` to `right` at its floor. Its sides lean
@@ -230,14 +238,12 @@ const fine = 1000
 
 test "in an earthquake, a circle's outcome matches the model's" (
   site: Site,
-  left: Metres,
-  length: Metres,
+  place: Ends,
   tenths: Tenths,
   quake: Percent,
 ) {
   set_time_limit(120s)
-  start = 0.3 + 2.0 * F64(left)
-  trial = circle(start, start + 12.0 + 2.5 * F64(length), F64(tenths) / 10.0)
+  trial = place.circle(F64(tenths) / 10.0)
   expect_model_agrees(in_case(site.text(fine), "quake {F64(quake) / 100.0}"), trial)
 }
 
@@ -292,15 +298,13 @@ test "an earthquake of 0 changes nothing" {
 
 test "under standing water, at any level and in an earthquake, a circle's outcome matches the model's" (
   site: Site,
-  left: Metres,
-  length: Metres,
+  place: Ends,
   tenths: Tenths,
   levels: [Degrees; 3],
   quake: Metres,
 ) {
   set_time_limit(120s)
-  start = 0.3 + 2.0 * F64(left)
-  trial = circle(start, start + 12.0 + 2.5 * F64(length), F64(tenths) / 10.0)
+  trial = place.circle(F64(tenths) / 10.0)
 
   // The water table steps just where the first face begins.
   (a, b, c) = (levels[0] - 12, levels[1] - 12, levels[2] - 12)
