@@ -47,6 +47,12 @@ pub fn weakest_slip(section: Section) -> Slip {
   search(section).weakest else panic("a circle is solved")
 }
 
+pub fn lowest_factor(text: Str) -> F64 {
+  tally = search(section_of(text))
+  expect tally.unconverged == 0
+  tally.weakest?.factor else panic("a circle is solved")
+}
+
 // The plain slope is 10 m high at 1 in 2, and its factor is 1.619. Along the ground, its toe is at
 // `toe`.
 pub const slope_ground = "ground 0,10 20,10 40,0 60,0\n"
@@ -69,4 +75,16 @@ pub const layered = """
   water 0,18 30,12 70,11
   load 25 from 12 to 18
 
+  """
+
+// The weakest slip is held between the clay and min-area, and its factor is 2.618.
+pub const seam_under_sand = """
+  ground 0,9 30,9 39,0 69,0
+  layer sand weight 19 cohesion 6 friction 31
+  base 0,7.5 69,7.5
+  layer seam weight 18 cohesion 1 friction 15
+  base 0,7 69,7
+  layer clay weight 19 cohesion 100 friction 0
+  base 0,-25 69,-25
+  min-area 10
   """
