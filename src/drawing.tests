@@ -1,3 +1,5 @@
+import server/scenarios
+import ./main { run_on_input }
 import ./samples { in_case, section_of }
 
 fn drawn(text: Str, left: Point, right: Point) -> Text {
@@ -130,6 +132,16 @@ test "every v stands on loaded ground, and a load in view has one" (yard: Yard, 
   }
 
   expect marks > 0
+}
+
+test "a load on top of a vertical cut is drawn only there, whichever way it faces" with scenarios {
+  lines = each(
+    "ground 0,5 10,5 10,0 20,0\nload 20 from 6 to 10",
+    "ground 0,0 10,0 10,5 20,5\nload 20 from 10 to 14",
+  )
+  input = "{lines}\nlayer a weight 19 cohesion 40 friction 20\nbase 0,-5 20,-5"
+  rows = run_on_input(input).stdout.lines().filter_map(line => line.cut('|').1)
+  expect rows.count(row => row.has('v')) == 1
 }
 
 test "a narrow load is shown even where the centre's mark would hide it" {

@@ -1,8 +1,107 @@
 // Slips that are easy to miss, since they're held between a stronger layer and a limit on their
 // depth or area.
+import server/scenarios
 import ./cuts
+import ./main { expect_summary }
 import ./samples { lowest_factor, seam_under_sand, section_of }
 import ./search { search }
+
+test "a slip in a weak seam that comes out of the face is found" with scenarios {
+  expect_summary(
+    """
+      ground 0,10 20,10 40,0 60,0
+      layer clay weight 19 cohesion 30 friction 25
+      base 0,5 60,5
+      layer seam weight 18 cohesion 0 friction 12
+      base 0,4 60,4
+      layer till weight 20 cohesion 50 friction 30
+      base 0,-10 60,-10
+      case long-term required 1.5
+      """,
+    5,
+    "long-term: 0.59, required 1.50, FAILS, 1 warning\nGoverning case: long-term",
+  )
+}
+
+test "a slip on a dipping seam is found" with scenarios {
+  expect_summary(
+    """
+      ground 0,15 50,15 65,0 115,0
+      layer top weight 19 cohesion 20 friction 27
+      base 0,6 115,17.5
+      layer seam weight 18 cohesion 2 friction 10
+      base 0,5 115,16.5
+      layer low weight 19 cohesion 20 friction 30
+      base 0,-25 115,-25
+      case long-term required 1.3
+      """,
+    5,
+    "long-term: 1.23, required 1.30, FAILS, 1 warning\nGoverning case: long-term",
+  )
+}
+
+test "a whole face of thin soil on rock is found, though it's only just large enough"
+    with scenarios {
+  expect_summary(
+    """
+      ground 0,12 40,12 58,0 98,0
+      layer soil weight 19 cohesion 3 friction 28
+      base 0,10.5 40,10.5 58,-1.5 98,-1.5
+      min-area 19
+      case cut required 1.5
+      """,
+    5,
+    "cut: 1.15, required 1.50, FAILS, 1 warning\nGoverning case: cut",
+  )
+}
+
+test "a circle is solved if few are large enough and clear of the rock" with scenarios {
+  expect_summary(
+    """
+      ground 0,10 50,10 60,0 110,0
+      layer soil weight 19 cohesion 3 friction 25
+      base 0,8.5 48,8.5 60,0 110,0
+      min-area 15
+      case cut required 1.5
+      """,
+    5,
+    "cut: 0.79, required 1.50, FAILS, 2 warnings\nGoverning case: cut",
+  )
+}
+
+test "a slip that's just large enough is found in layered ground" with scenarios {
+  expect_summary(
+    """
+      ground 0,14 60,14 81,0 231,0
+      layer top weight 18 cohesion 2 friction 30
+      base 0,12.7 231,12.7
+      layer mid weight 18 cohesion 5 friction 14
+      base 0,10.7 231,10.7
+      layer rock weight 22 cohesion 50 friction 35
+      base 0,-15 231,-15
+      min-area 20
+      case cut required 1.5
+      """,
+    0,
+    "cut: 1.71, required 1.50, passes, 1 warning\nGoverning case: cut",
+  )
+}
+
+test "a slip that's just deep enough is found in the top layer" with scenarios {
+  expect_summary(
+    """
+      ground 0,10 100,10 120,0 220,0
+      layer top weight 19 cohesion 1 friction 22
+      base 0,6 220,6
+      layer low weight 19 cohesion 20 friction 22
+      base 0,-12 220,-12
+      min-depth 3
+      case cut required 1.5
+      """,
+    5,
+    "cut: 1.47, required 1.50, FAILS, 1 warning\nGoverning case: cut",
+  )
+}
 
 test "the weakest slip of 10 m2 is found in a seam under sand" {
   expect lowest_factor(seam_under_sand).is_near(2.618, 0.002)

@@ -88,3 +88,11 @@ pub const seam_under_sand = """
   base 0,-25 69,-25
   min-area 10
   """
+
+// A 10 m cut, with a ditch beyond its toe.
+pub const ditched = """
+  ground 0,10 20,10 42,0 56,0 56.3,-1.5 57.3,-1.5 57.6,0 70,0
+  layer clay weight 19 cohesion 4 friction 27
+  base 0,-12 70,-12
+
+  """
