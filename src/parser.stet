@@ -1,5 +1,11 @@
 // Reads a section file. README.md describes the format.
-part parser_cases, parser_terms
+//
+// A Refusal only has a message, so the claims tell why a file was refused by which call failed.
+// `Strata.add` fails just for bases that cross, and `Ground.new` just for a crack. `parse` claims
+// that if one of those failed, the file has that fault. To prove it, the functions that read the
+// shared lines also claim that neither has failed if they succeed. Otherwise a later refusal could
+// be put down to one.
+part parser_block, parser_cases, parser_terms
 
 import ./design { Case, Design, Required }
 import ./ground { Ground, has_crack }
@@ -11,9 +17,9 @@ import ./words { Mistake }
 // Why a file was refused. There's no line if the problem is something that's missing.
 pub data Refusal { line: Int?, message: Text }
 
-// A part of the section that has to be compared with the ground, which may come later in the file.
-type Extent = must_span_ground(Span) | must_be_on_ground(Span)
+fn refusal_at(line: Int, mistake: Mistake) -> Refusal { Refusal { line, message: mistake.message } }
 
+// The section that the shared lines have given so far.
 type Draft {
   ground: Ground? = none,
   strata: Strata = Strata.new(),
@@ -21,15 +27,13 @@ type Draft {
   water: Outline? = none,
   loads: List<Load> = [],
   settings: Settings = Settings {},
-  keywords_seen: Set<Text> = Set(),
-  extents: List<(Int, Extent)> = [],  // each with its line
+  block: Block = Block {},
 }
 
-fn span_of(line: Outline) -> Span {
-  Span { low: metres(line.left()), high: metres(line.right()) }
-}
-
+// Reads one of the shared lines. Its claims say what that line changes, and `read_rows` adds them
+// up.
 fn Draft.read_line(edit self, line: Int, keyword: Str, values: [Str]) {
+  // A base completes the layer on the line before it, and no other line adds a layer.
   claim if succeeds and keyword == "base" {
     old @awaiting_base is some(soil)
       and @awaiting_base is none
@@ -49,6 +53,7 @@ fn Draft.read_line(edit self, line: Int, keyword: Str, values: [Str]) {
       }
   }
 
+  // The ground, the water, the loads and min-area are each changed by their own lines alone.
   claim if succeeds {
     identical(
       @ground?.outline,
@@ -70,6 +75,7 @@ fn Draft.read_line(edit self, line: Int, keyword: Str, values: [Str]) {
     }
   }
 
+  // It's refused as crossing, or as cracked, only if it is.
   claim if succeeds { Strata.add never failed }
   claim if fails and Strata.add failed _ {
     keyword == "base"
@@ -81,21 +87,18 @@ fn Draft.read_line(edit self, line: Int, keyword: Str, values: [Str]) {
     keyword == "ground" and has_crack(words.outline(values).vertices)
   }
 
-  if @awaiting_base is some(soil) and keyword != "base" {
-    fail Mistake { message: "expected the base of layer {soil.name}" }
-  }
-
-  if keyword is not ("layer" | "base" | "load") { @note_once(keyword) }
+  if keyword != "base" { @check_no_base_is_due() }
+  if keyword is not ("layer" | "base" | "load") { @block.note_once(keyword) }
   match keyword {
     "ground" => @ground = read_ground(values)
     "layer" => @awaiting_base = words.soil(values)
-    "base" => @add_layer(@read_wide_outline(line, values))
-    "water" => @water = @read_wide_outline(line, values)
-    "load" => @add_load(line, values)
-    "left-end" => @settings.left_end = @read_span(line, values)
-    "right-end" => @settings.right_end = @read_span(line, values)
+    "base" => @add_layer(@block.read_wide_outline(line, values))
+    "water" => @water = @block.read_wide_outline(line, values)
+    "load" => @loads.push(@block.read_load(line, values))
+    "left-end" => @settings.left_end = @block.read_span(line, values)
+    "right-end" => @settings.right_end = @block.read_span(line, values)
     "min-depth" => @settings.min_depth = words.number(keyword, only(values), 0.01, 1000.0)
-    "min-area" => @settings.min_area = words.number(keyword, only(values), 0.01, 1e6)
+    "min-area" => @settings.min_area = read_min_area(values)
     "slices" => @settings.slices = words.whole_number(keyword, only(values), 10, 1000)
     "grid" => @settings.grid = words.whole_number(keyword, only(values), 2, 1000)
     "iterations" => @settings.iterations = words.whole_number(keyword, only(values), 1, 1000)
@@ -104,14 +107,11 @@ fn Draft.read_line(edit self, line: Int, keyword: Str, values: [Str]) {
   }
 }
 
-fn Draft.note_once(edit self, keyword: Str) {
-  if @keywords_seen.has(keyword) { fail Mistake { message: "{keyword} is given twice" } }
-  @keywords_seen.add(keyword)
-}
-
-fn only(values: [Str]) -> Str {
-  [value] = values else fail Mistake { message: "expected one number" }
-  value
+// Only its base may follow a layer.
+fn Draft.check_no_base_is_due(self) {
+  if @awaiting_base is some(soil) {
+    fail Mistake { message: "expected the base of layer {soil.name}" }
+  }
 }
 
 fn read_ground(values: [Str]) -> Ground {
@@ -122,19 +122,6 @@ fn read_ground(values: [Str]) -> Ground {
         + " and tension cracks aren't modelled",
     }
   }
-}
-
-fn Draft.read_wide_outline(edit self, line: Int, values: [Str]) -> Outline {
-  found = words.outline(values)
-  @extents.push((line, :must_span_ground(span_of(found))))
-  found
-}
-
-fn Draft.read_span(edit self, line: Int, values: [Str]) -> Span {
-  ["from", low, "to", high] = values else fail Mistake { message: "expected 'from X to X'" }
-  span = words.span(low, high)
-  @extents.push((line, :must_be_on_ground(span)))
-  span
 }
 
 fn Draft.add_layer(edit self, take base: Outline) {
@@ -148,35 +135,7 @@ fn Draft.add_layer(edit self, take base: Outline) {
   }
 }
 
-fn Draft.add_load(edit self, line: Int, values: [Str]) {
-  if values.size != 5 {
-    fail Mistake { message: "expected 'load PRESSURE from X to X'" }
-  }
-
-  pressure = words.number("a load", values[0], 0.0, 1e6)
-  span = @read_span(line, values[1..])
-  if span.low == span.high { fail Mistake { message: "a load has to have some width" } }
-  @loads.push(Load { pressure, span })
-}
-
-fn Extent.mismatch(self, ground: Span) -> Str? {
-  match self {
-    :must_span_ground(span) if span.low > ground.low or span.high < ground.high => "has to span"
-    :must_be_on_ground(span) if span.low < ground.low or span.high > ground.high => "has to be on"
-    else => none
-  }
-}
-
 fn missing(what: Str) -> Refusal { Refusal { line: none, message: "there's no {what}" } }
-
-fn Draft.check_extents(self, ground: Ground) {
-  whole = span_of(ground.outline)
-  for (line, extent) in @extents {
-    if extent.mismatch(whole) is some(rule) {
-      fail Refusal { line, message: "this {rule} the ground, from x = {whole.low} to {whole.high}" }
-    }
-  }
-}
 
 fn Draft.finish(self) -> Section {
   claim if succeeds {
@@ -191,7 +150,7 @@ fn Draft.finish(self) -> Section {
   if @awaiting_base is some(soil) { fail missing("base for layer {soil.name}") }
   ground = @ground else fail missing("ground")
   if @strata.layers.is_empty() { fail missing("layer") }
-  @check_extents(ground)
+  @block.check_extents(ground)
 
   Section { ground, strata: @strata, water: @water, loads: @loads, settings: @settings }
 }
@@ -222,7 +181,9 @@ fn read_rows(rows: [Row]) -> Draft {
     skips_nothing(rows, result.ground?.outline, result.water, result.loads)
   }
 
-  claim if succeeds { gives_min_area(rows, rows.size, result.settings.min_area) }
+  claim if succeeds {
+    gives_once(rows, rows.size, "min-area", area_on, result.settings.min_area)
+  }
 
   claim if has_crossing(rows) { fails }
   claim if succeeds { Strata.add never failed }
@@ -234,12 +195,12 @@ fn read_rows(rows: [Row]) -> Draft {
   for index, row in rows {
     invariant gives_layers(rows, index, draft.strata.layers, draft.awaiting_base)
     invariant every at in 0..index { is_blank_or_known(rows[at]) }
-    invariant gives_outline(rows, index, "ground", draft.ground?.outline)
-    invariant gives_outline(rows, index, "water", draft.water)
-    invariant draft.ground is none or draft.keywords_seen.has("ground")
-    invariant draft.water is none or draft.keywords_seen.has("water")
-    invariant gives_min_area(rows, index, draft.settings.min_area)
-    invariant draft.settings.min_area is none or draft.keywords_seen.has("min-area")
+    invariant gives_once(rows, index, "ground", outline_on, draft.ground?.outline)
+    invariant gives_once(rows, index, "water", outline_on, draft.water)
+    invariant draft.ground is none or draft.block.keywords_seen.has("ground")
+    invariant draft.water is none or draft.block.keywords_seen.has("water")
+    invariant gives_once(rows, index, "min-area", area_on, draft.settings.min_area)
+    invariant draft.settings.min_area is none or draft.block.keywords_seen.has("min-area")
     invariant times(rows[..index], "load") == draft.loads.size
     invariant Strata.add never failed
     invariant Ground.new never failed
@@ -255,7 +216,7 @@ fn read_rows(rows: [Row]) -> Draft {
         any earlier in 0..index { bases_cross(rows[earlier], rows[index]) }
       }
 
-      fail Refusal { line: index + 1, message: mistake.message }
+      fail refusal_at(index + 1, mistake)
     }
   }
 
@@ -273,6 +234,10 @@ fn read_design(rows: [Row]) -> Design {
 
   end = next_case(rows, 0)
   common = read_rows(rows[..end])
+  if end < rows.size {
+    common.check_no_base_is_due() catch mistake { fail refusal_at(end + 1, mistake) }
+  }
+
   cases = read_cases(common, rows)
   Design { section: common.finish(), cases }
 }

@@ -67,35 +67,32 @@ spec fn is_blank_or_known(row: Row) -> Bool {
       | "min-depth" | "min-area" | "slices" | "grid" | "iterations"
 }
 
-// In the first `end` rows, one gives this outline after the keyword, or none does if there's none.
-spec fn gives_outline(rows: [Row], end: Int, keyword: Str, line: Outline?) -> Bool {
+// In the first `end` rows, one has the keyword and gives this value, or none does if there's none.
+spec fn gives_once<T: Exact>(
+  rows: [Row],
+  end: Int,
+  keyword: Str,
+  value_on: fn(Row) -> T?,
+  value: T?,
+) -> Bool {
   0 <= end <= rows.size
-    and times(rows[..end], keyword) == Int(line is not none)
+    and times(rows[..end], keyword) == Int(value is not none)
     and every at in 0..end {
-      if begins(rows[at], keyword) { identical(outline_on(rows[at]), line) }
-    }
-}
-
-// In the first `end` rows, one gives this min-area, or none does if there's none.
-spec fn gives_min_area(rows: [Row], end: Int, area: F64?) -> Bool {
-  0 <= end <= rows.size
-    and times(rows[..end], "min-area") == Int(area is not none)
-    and every at in 0..end {
-      if begins(rows[at], "min-area") { identical(area_on(rows[at]), area) }
+      if begins(rows[at], keyword) { identical(value_on(rows[at]), value) }
     }
 }
 
 spec fn skips_nothing(rows: [Row], ground: Outline?, water: Outline?, loads: [Load]) -> Bool {
   (every row in rows { is_blank_or_known(row) })
-    and gives_outline(rows, rows.size, "ground", ground)
-    and gives_outline(rows, rows.size, "water", water)
+    and gives_once(rows, rows.size, "ground", outline_on, ground)
+    and gives_once(rows, rows.size, "water", outline_on, water)
     and times(rows, "load") == loads.size
 }
 
 spec fn gives_section(rows: [Row], section: Section) -> Bool {
   gives_layers(rows, rows.size, section.strata.layers, none)
     and skips_nothing(rows, section.ground.outline, section.water, section.loads)
-    and gives_min_area(rows, rows.size, section.settings.min_area)
+    and gives_once(rows, rows.size, "min-area", area_on, section.settings.min_area)
 }
 
 spec fn fits_in_a_case(row: Row) -> Bool {
@@ -106,15 +103,16 @@ fn heading_on(row: Row) -> (Text, Required)? {
   words.case_heading(try row.slice(1, row.size)) catch _ { return none }
 }
 
-// The case has what these rows give, which are those after its heading, and nothing more.
-spec fn gives_changes(rows: [Row], case: Case) -> Bool {
-  (every row in rows { fits_in_a_case(row) })
-    and gives_outline(rows, rows.size, "water", case.water)
-    and times(rows, "load") == case.loads.size
-    and gives_min_area(rows, rows.size, case.min_area)
-    and times(rows, "undrained") == Int(case.is_undrained)
-    and times(rows, "quake") == Int(case.quake is not none)
-    and times(rows, "ponded") == Int(case.is_ponded)
+// Of the rows after a case's heading, the case has what the first `end` give, and nothing more.
+spec fn gives_changes(rows: [Row], end: Int, case: Case) -> Bool {
+  0 <= end <= rows.size
+    and (every at in 0..end { fits_in_a_case(rows[at]) })
+    and gives_once(rows, end, "water", outline_on, case.water)
+    and times(rows[..end], "load") == case.loads.size
+    and gives_once(rows, end, "min-area", area_on, case.min_area)
+    and times(rows[..end], "undrained") == Int(case.is_undrained)
+    and times(rows[..end], "quake") == Int(case.quake is not none)
+    and times(rows[..end], "ponded") == Int(case.is_ponded)
 }
 
 // In the first `end` rows, the nth `case` row and those up to the next give the nth case.
@@ -127,9 +125,9 @@ spec fn gives_cases(rows: [Row], end: Int, cases: [Case]) -> Bool {
 }
 
 spec fn gives_case(rows: [Row], at: Int, case: Case) -> Bool {
-  0 <= at < rows.size
-    and heading_on(rows[at]) == (case.name, case.required)
-    and gives_changes(rows[at + 1..case_at(rows, at + 1)], case)
+  if at < 0 or at >= rows.size { return false }
+  own = rows[at + 1..case_at(rows, at + 1)]
+  heading_on(rows[at]) == (case.name, case.required) and gives_changes(own, own.size, case)
 }
 
 // The position of the first `case` row at or after `from`, or else the end.
