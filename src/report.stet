@@ -1,5 +1,5 @@
 // Writes what a search found, for the engineer.
-part report_cases
+part report_cases, report_table
 
 import unicode { Align }
 import ./bishop { Factor, Push, Slice }
@@ -42,7 +42,8 @@ pub fn counts(tally: Tally) -> Text {
   text
 }
 
-fn summary(slip: Slip) -> Text {
+// The first lines of a report: the factor, and the circle that has it.
+fn report_head(slip: Slip) -> Text {
   // Each number is printed beside its own label. How `fixed` rounds is only tested.
   spec arc = slip.arc
   claim result
@@ -135,120 +136,6 @@ fn warning_lines(found: [Text]) -> Text {
   text
 }
 
-fn slice_row(section: Section, number: Int, slice: Slice, factor: Factor) -> List<Text> {
-  [
-    "{number}",
-    fixed(slice.x, 2),
-    fixed(slice.width, 3),
-    fixed(slice.height, 2),
-    fixed(slice.sin_alpha.atan2(slice.cos_alpha).to_degrees(), 1),
-    fixed(slice.weight, 2),
-    fixed(slice.load, 2),
-    fixed(slice.pore_pressure, 2),
-    if factor == 0.0 { "-" } else { fixed(slice.m_alpha(factor), 3) },
-    fixed(slice.resisting(factor), 2),
-    fixed(slice.driving(), 2),
-    section.strata.layers[slice.layer].soil.name,
-  ]
-}
-
-// The cells of one column, from its heading down to its total.
-type Column = List<Text>
-
-fn force_column(heading: Str, forces: [F64]) -> Column {
-  var column: Column = [heading, "kN/m"]
-  for force in forces { column.push(fixed(force, 2)) }
-  column + [fixed(forces.sum(), 2)]
-}
-
-// How far below the circle's centre each horizontal force acts.
-fn arm_column(heading: Str, pushes: [Push], radius: F64) -> Column {
-  var column: Column = [heading, "m"]
-  for push in pushes {
-    column.push(
-      if push.force.abs() < 0.005 { "-" } else { fixed(push.drive * radius / push.force, 3) }
-    )
-  }
-
-  column + [""]
-}
-
-// The forces from standing water and from an earthquake, if the case has them.
-fn case_columns(section: Section, slip: Slip) -> List<Column> {
-  var columns = List<Column>()
-  if section.is_ponded {
-    thrusts = slip.slices.map(slice => slice.thrust)
-    columns.append([
-      force_column("pond", slip.slices.map(slice => slice.pond.force)),
-      force_column("p-drive", slip.slices.map(slice => slice.pond.drive)),
-      force_column("thrust", thrusts.map(push => push.force)),
-      arm_column("t-arm", thrusts, slip.arc.radius),
-      force_column("t-drive", thrusts.map(push => push.drive)),
-    ])
-  }
-
-  if section.quake is not none {
-    pushes = slip.slices.map(slice => slice.quake)
-    columns.append([
-      force_column("quake", pushes.map(push => push.force)),
-      arm_column("q-arm", pushes, slip.arc.radius),
-      force_column("q-drive", pushes.map(push => push.drive)),
-    ])
-  }
-
-  columns
-}
-
-// Says how a checker gets the drive from those columns.
-fn table_key(section: Section, slip: Slip) -> Text {
-  var parts = "", key = ""
-  if section.is_ponded {
-    arm = if slip.direction == :right { "centre's x - x" } else { "x - centre's x" }
-    parts.add(" + p-drive + t-drive")
-    key.add("""
-      pond is standing water's downward force, which resist counts as it does a load.
-        p-drive is close to pond * ({arm}) / radius.
-      thrust is its horizontal force. t-drive = thrust * t-arm / radius.
-
-      """)
-  }
-
-  if section.quake is not none {
-    parts.add(" + q-drive")
-    key.add("quake is the earthquake's horizontal force. q-drive = quake * q-arm / radius.\n")
-  }
-
-  if parts.is_empty() { return "" }
-  """
-
-    drive = (weight + load) * sin(alpha){parts}
-    {key}A horizontal force is positive with the slide, and its arm is its depth below the centre.
-
-    """
-}
-
-fn slice_table(section: Section, slip: Slip) -> Text {
-  var rows: List<List<Text>> = [
-    "slice x width height alpha weight load pore m-alpha resist drive soil".words().map(w => w),
-    ["", "m", "m", "m", "deg", "kN/m", "kN/m", "kPa", "", "kN/m", "kN/m"],
-  ]
-  for index, slice in slip.slices { rows.push(slice_row(section, index + 1, slice, slip.factor)) }
-
-  weight = fixed(slip.slices.sum(slice => slice.weight), 2)
-  load = fixed(slip.slices.sum(slice => slice.load), 2)
-  resisting = fixed(slip.slices.sum(slice => slice.resisting(slip.factor)), 2)
-  driving = fixed(slip.slices.sum(slice => slice.driving()), 2)
-  rows.push(["total", "", "", "", "", weight, load, "", "", resisting, driving])
-
-  // They go before resist, drive and soil.
-  extra = case_columns(section, slip)
-  for index, column in extra {
-    for line, cell in column { rows[line].insert(9 + index, cell) }
-  }
-
-  unicode.format_table(rows, List.filled(11 + extra.size, Align.right)) + table_key(section, slip)
-}
-
 // Returns none if no circle was solved.
 pub fn write(section: Section, tally: Tally) -> Text? {
   claim (result is none) == (tally.weakest is none)
@@ -258,7 +145,7 @@ pub fn write(section: Section, tally: Tally) -> Text? {
   claim if tally.weakest is some(slip) {
     result is some(text)
       and text
-        == summary(slip)
+        == report_head(slip)
           + area_line(section, slip)
           + counts(tally)
           + warning_lines(warnings(section, tally, slip))
@@ -266,7 +153,7 @@ pub fn write(section: Section, tally: Tally) -> Text? {
   }
 
   slip = try tally.weakest
-  text = summary(slip)
+  text = report_head(slip)
     + area_line(section, slip)
     + counts(tally)
     + warning_lines(warnings(section, tally, slip))
