@@ -1,85 +1,17 @@
 // Draws the section and its weakest circle in plain text.
+part drawing_loads, drawing_window
+
 import ./arc { Arc, slack }
 import ./outline { Outline, Point, metres }
 import ./section { Load, Section }
 
-const columns = 72
-const fewest_rows = 7
-const most_rows = 36
-
 // Layers take these in turn.
 const fills = ".:,';`"
-
-// The part of the section that's drawn. Its cells' sizes are in metres.
-data Window { left: F64, top: F64, cell_width: F64, cell_height: F64, rows: Int }
-
-// The middle of the loaded ground between two x values. It's a hair to the right, so that at a
-// vertical step its x and its height are on the same side.
-fn loaded_middle(ground: Outline, load: Load, left: F64, right: F64) -> Point? {
-  (low, high) = (max(load.span.low, left), min(load.span.high, right))
-  x = (low + high) / 2.0 + slack
-  if x < high { Point { x, y: ground.height_at(x) } } else { none }
-}
-
-// Shows all of the ground, unless the slip would then be too small to see.
-fn Window.new(section: Section, arc: Arc) -> Window {
-  ground = section.ground.outline
-  margin = 1.5 * arc.left.distance_to(arc.right)
-  left = max(metres(ground.left()), arc.left.x - margin)
-  right = min(metres(ground.right()), arc.right.x + margin)
-  cell_width = (right - left) / F64(columns)
-
-  var high = max(arc.left.y, arc.right.y)
-  var low = min(arc.height_at(arc.centre.x.clamp(arc.left.x, arc.right.x)), high)
-  for column in 0..columns {
-    y = ground.height_at(left + (F64(column) + 0.5) * cell_width)
-    high = max(high, y)
-    low = min(low, y)
-  }
-
-  // A narrow load may be on a peak or in a trench that no column shows.
-  for load in section.loads {
-    point = loaded_middle(ground, load, left, right) else continue
-    high = max(high, point.y)
-    low = min(low, point.y)
-  }
-
-  // A character is about twice as tall as it's wide, so this is true to scale where that fits.
-  height = high - low
-  cell_height = (2.0 * cell_width).clamp(height / F64(most_rows), height / F64(fewest_rows))
-  if arc.centre.y - low <= cell_height * F64(most_rows) and left <= arc.centre.x <= right {
-    high = max(high, arc.centre.y)
-  }
-
-  // Water that's too deep to show just fills the top of the picture.
-  if section.standing_water() is some(water) {
-    for column in 0..columns {
-      level = water.height_at(left + (F64(column) + 0.5) * cell_width)
-      if level - low <= cell_height * F64(most_rows) { high = max(high, level) }
-    }
-  }
-
-  // There's one more row above for the loads, and three below to show what's under the slip.
-  rows = ((high - low) / cell_height).ceil().to_int() else panic("a slip has some depth")
-  Window { left, top: high + 1.5 * cell_height, cell_width, cell_height, rows: rows + 5 }
-}
-
-fn Window.x_of(self, column: F64) -> F64 { @left + column * @cell_width }
-fn Window.y_of(self, row: Int) -> F64 { @top - (F64(row) + 0.5) * @cell_height }
-
-// These give -1 or one past the end for a place that's outside the window.
-fn Window.row_of(self, y: F64) -> Int {
-  ((@top - y) / @cell_height).floor().to_int_clamped(-1, @rows)
-}
-
-fn Window.column_of(self, x: F64) -> Int {
-  ((x - @left) / @cell_width).floor().to_int_clamped(-1, columns)
-}
 
 type Canvas { window: Window, cells: List<List<u8>> }
 
 fn Canvas.put(edit self, row: Int, column: Int, mark: u8) {
-  if 0 <= row < @window.rows and 0 <= column < columns { @cells[row][column] = mark }
+  if 0 <= row < @window.rows and 0 <= column < column_count { @cells[row][column] = mark }
 }
 
 fn Canvas.has(self, row: Int, column: Int, mark: u8) -> Bool {
@@ -90,7 +22,7 @@ fn fill_of(layer: Size) -> u8 { fills[layer % fills.size] }
 
 fn Canvas.draw_column(edit self, section: Section, column: Int) {
   window = @window
-  x = window.x_of(F64(column) + 0.5)
+  x = window.columns.middle_of(column)
   ground = section.ground.outline
   surface = ground.height_at(x)
   surface_row = window.row_of(surface)
@@ -112,34 +44,8 @@ fn Canvas.draw_column(edit self, section: Section, column: Int) {
   }
 }
 
-// A column shows the ground at its middle. Beside a face, its loaded part may be at another height.
-fn Window.load_cells(self, ground: Outline, load: Load) -> List<(Int, Int)> {
-  var cells = List<(Int, Int)>()
-  for column in 0..columns {
-    x = @x_of(F64(column) + 0.5)
-    nearest = x.clamp(load.span.low + slack, load.span.high - slack)
-    row = @row_of(ground.height_at(x))
-    if (nearest - x).abs() < @cell_width / 2.0 and @row_of(ground.height_at(nearest)) == row {
-      cells.push((row - 1, column))
-    }
-  }
-
-  cells
-}
-
-// A load may be too narrow for any column to show its ground, or the slip's marks may have hidden
-// it. Then it gets one mark, with a piece of ground to stand on.
-fn Canvas.show_hidden_load(edit self, ground: Outline, load: Load) {
-  window = @window
-  if window.load_cells(ground, load).any(((row, column)) => @has(row, column, 'v')) { return }
-  point = loaded_middle(ground, load, window.left, window.x_of(F64(columns))) else return
-  (row, column) = (window.row_of(point.y), window.column_of(point.x))
-  @put(row - 1, column, 'v')
-  if @has(row, column, ' ') { @put(row, column, '-') }
-}
-
 fn Canvas.draw_ground(edit self, ground: Outline, column: Int) {
-  (x, width) = (@window.x_of(F64(column) + 0.5), @window.cell_width)
+  (x, width) = (@window.columns.middle_of(column), @window.columns.width)
   row = @window.row_of(ground.height_at(x))
   slope = (ground.height_at(x + width / 8.0) - ground.height_at(x - width / 8.0)) / (width / 4.0)
   @put(row, column, if slope > 0.15 { '/' } else if slope < -0.15 { '\\' } else { '-' })
@@ -150,14 +56,14 @@ fn Canvas.draw_ground(edit self, ground: Outline, column: Int) {
 }
 
 fn Canvas.mark(edit self, point: Point, mark: u8) {
-  @put(@window.row_of(point.y), @window.column_of(point.x), mark)
+  @put(@window.row_of(point.y), @window.columns.column_of(point.x), mark)
 }
 
 // A mark in each column and in each row leaves no gap, however flat or steep the arc is.
 fn Canvas.draw_arc(edit self, arc: Arc) {
   window = @window
-  for column in 0..columns {
-    x = window.x_of(F64(column) + 0.5)
+  for column in 0..column_count {
+    x = window.columns.middle_of(column)
     if arc.left.x <= x <= arc.right.x { @mark(arc.point_at(x), 'o') }
   }
 
@@ -188,13 +94,13 @@ fn Canvas.text(self) -> Text {
   }
 
   var axis = "", numbers = ""
-  for column in 0..columns by 12 {
+  for column in 0..column_count by 12 {
     axis.add("+".pad_end(12, '-'))
-    numbers.add(label(@window.x_of(F64(column))).pad_end(12))
+    numbers.add(label(@window.columns.left_of(column)).pad_end(12))
   }
 
   margin = " ".repeat(indent + 1)
-  text + "{margin}{axis}+\n{margin}{numbers}{label(@window.x_of(F64(columns)))}\n"
+  text + "{margin}{axis}+\n{margin}{numbers}{label(@window.columns.left_of(column_count))}\n"
 }
 
 fn legend(section: Section) -> Text {
@@ -209,17 +115,16 @@ fn legend(section: Section) -> Text {
 
 pub fn draw(section: Section, arc: Arc) -> Text {
   window = Window(section, arc)
-  var canvas = Canvas { window, cells: List.filled(window.rows, List.filled(columns, u8(' '))) }
-  for column in 0..columns { canvas.draw_column(section, column) }
-  ground = section.ground.outline
-  for load in section.loads {
-    for (row, column) in window.load_cells(ground, load) { canvas.put(row, column, 'v') }
+  var canvas = Canvas {
+    window,
+    cells: List.filled(window.rows, List.filled(column_count, u8(' '))),
   }
 
+  for column in 0..column_count { canvas.draw_column(section, column) }
   canvas.draw_arc(arc)
-  for load in section.loads { canvas.show_hidden_load(ground, load) }
+  canvas.draw_loads(section)
 
-  stretch = 2.0 * window.cell_width / window.cell_height
+  stretch = 2.0 * window.columns.width / window.cell_height
   scale = if stretch.is_near(1.0, 0.05) {
     ""
   } else {

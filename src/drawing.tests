@@ -52,7 +52,7 @@ fn marks_over_toe(lines: Str) -> Text {
   var marks = ""
   for line in picture.lines() {
     cells = line.cut('|').1 else break
-    marks.push_char(Char(cells.get(columns - 1) else ' '))
+    marks.push_char(Char(cells.get(column_count - 1) else ' '))
   }
 
   marks.cut('.').0
@@ -107,8 +107,8 @@ fn Yard.section(self) -> Section {
 // Whether some of the loaded ground is in this cell.
 fn has_loaded_ground(section: Section, window: Window, row: Int, column: Int) -> Bool {
   span = section.loads[0].span
-  low = max(span.low, window.x_of(F64(column))) + 1e-7
-  high = min(span.high, window.x_of(F64(column + 1))) - 1e-7
+  low = max(span.low, window.columns.left_of(column)) + 1e-7
+  high = min(span.high, window.columns.left_of(column + 1)) - 1e-7
   low < high and List
     .filled_by(1001, i => low + (high - low) * F64(i) / 1000.0)
     .any(x => { window.row_of(section.ground.outline.height_at(x)) == row })
