@@ -3,7 +3,8 @@
 
     PROGRAM=./slope slow/fine_grid.py [CUTS OF EACH KIND]
 
-It prints each cut that's over 1% too high, and then exits with 1.
+It draws 600 of each kind unless told otherwise. It prints each cut that's over 1% too high, and
+then exits with 1.
 """
 import os
 import re
@@ -144,7 +145,7 @@ def excess(text):
 
 
 def main():
-    count, misses = int(sys.argv[1]) if len(sys.argv) > 1 else 500, 0
+    count, misses = int(sys.argv[1]) if len(sys.argv) > 1 else 600, 0
     for kind in [weak_seam, soil_on_rock, layers_with_min_area, raised_min_depth, mixed]:
         cuts = [Cut(f"{kind.__name__} {n}") for n in range(count)]
         for cut in cuts:
